@@ -1,0 +1,135 @@
+// Graphs, the shapes that one can be promised to have, and the test for each.
+import graph as algorithms
+
+// This is the most vertices or edges that the graph library can hold.
+pub const max_size = 1 << 30
+
+pub type Count = Int where 0 <= it <= max_size
+
+// Vertices are numbered from 0. Only the shape `dag` looks at which end of an edge is which.
+pub data Edge { from: Size, to: Size }
+
+pub data Graph { vertices: Count, edges: List<Edge> }
+  where vertices >= 1, every edge in edges { edge.from < vertices and edge.to < vertices }
+
+pub type Shape =
+  | loopless
+  | simple
+  | connected
+  | complete
+  | cycle
+  | dag
+  | tree
+  | path
+  | star
+  | caterpillar
+  | binary
+
+// Returns the same pair for an edge and its reverse.
+pub fn Edge.ends(self) -> (Int, Int) {
+  claim result == if @from <= @to { (@from, @to) } else { (@to, @from) }
+
+  (min(@from, @to), max(@from, @to))
+}
+
+spec fn Graph.has_no_loop_or_repeat(self) -> Bool {
+  @edges.all(edge => edge.from != edge.to) and @edges.all_distinct(edge => edge.ends())
+}
+
+spec fn none_cross(edges: [Edge], sides: [Bool]) -> Bool {
+  every edge in edges { sides.get(edge.from) == sides.get(edge.to) }
+}
+
+// The vertices can't be split into two sides without an edge that crosses between them.
+spec fn Graph.is_in_one_piece(self) -> Bool {
+  every sides: [Bool] {
+    if sides.size == @vertices and none_cross(@edges, sides) {
+      every vertex in 0..@vertices { sides[vertex] == sides[0] }
+    }
+  }
+}
+
+pub fn Graph.has_shape(self, shape: Shape) -> Bool {
+  claim if shape is :simple { result == @has_no_loop_or_repeat() }
+  claim if shape is :connected { result == @is_in_one_piece() }
+  claim if shape is :tree {
+    result == (@edges.size == @vertices - 1 and @is_in_one_piece())
+  }
+
+  claim if result and shape is :path | :star | :caterpillar | :binary {
+    @edges.size == @vertices - 1 and @is_in_one_piece()
+  }
+
+  match shape {
+    :loopless => @is_loopless()
+    :simple => @is_simple()
+    :connected => @is_connected()
+    :complete => @edges.size == @vertices * (@vertices - 1) / 2 and @is_simple()
+    :cycle => @vertices >= 3 and @degrees().all(degree => degree == 2) and @is_connected()
+    :dag => @has_no_directed_cycle()
+    :tree => @is_tree()
+    :path => @is_tree() and @degrees().all(degree => degree <= 2)
+    :star => @is_tree() and @degrees().has(@vertices - 1)
+    :caterpillar => @is_tree() and @without_leaves().degrees().all(degree => degree <= 2)
+    :binary => @is_tree() and @degrees().all(degree => degree <= 3)
+  }
+}
+
+fn Graph.is_loopless(self) -> Bool { @edges.all(edge => edge.from != edge.to) }
+
+fn Graph.is_simple(self) -> Bool {
+  claim result == @has_no_loop_or_repeat()
+
+  @is_loopless() and Set.of(@edges.map(edge => edge.ends())).size == @edges.size
+}
+
+fn Graph.is_connected(self) -> Bool {
+  claim result == @is_in_one_piece()
+
+  var pieces = algorithms.UnionFind.new()
+  for at, edge in @edges {
+    invariant every done in @edges[..at] {
+      pieces.smallest_in_set(done.from) == pieces.smallest_in_set(done.to)
+    }
+
+    invariant every sides: [Bool], vertex: Int {
+      if none_cross(@edges, sides) {
+        sides.get(pieces.smallest_in_set(vertex)) == sides.get(vertex)
+      }
+    }
+
+    _ = pieces.union(edge.from, edge.to)
+  }
+
+  roots = pieces.labels(@vertices)
+
+  // No edge leaves the piece of vertex 0, so any vertex outside it shows a split.
+  prove none_cross(@edges, roots.map(root => root == 0))
+  roots.all(root => root == 0)
+}
+
+fn Graph.is_tree(self) -> Bool { @edges.size == @vertices - 1 and @is_connected() }
+
+fn Graph.has_no_directed_cycle(self) -> Bool {
+  arrows = @edges.map(edge => (Int(edge.from), Int(edge.to)))
+  directed = algorithms.Graph.from_edges(@vertices, arrows) else panic("more than max_size edges")
+  _ = directed.reverse_toposort() catch algorithms.Cycle(_) { return false }
+  true
+}
+
+fn Graph.degrees(self) -> List<Int> {
+  var degrees = List.filled(@vertices, 0)
+  for edge in @edges {
+    degrees[edge.from] += 1
+    degrees[edge.to] += 1
+  }
+
+  degrees
+}
+
+// Drops the edges that lead to leaves, and keeps every vertex.
+fn Graph.without_leaves(self) -> Graph {
+  degrees = @degrees()
+  edges = @edges.filter(edge => degrees[edge.from] > 1 and degrees[edge.to] > 1)
+  Graph { vertices: @vertices, edges }
+}
