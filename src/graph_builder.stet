@@ -1,0 +1,102 @@
+// Builds a random graph that has several shapes at once.
+//
+// Until the labels are shuffled, every edge leads from its lower end to its higher one. So any
+// graph without loops is built as a dag.
+import random { Rng }
+import ./graphs { Count, Edge, Graph, Shape }
+
+pub data Request { vertices: Count, edges: Count, shapes: List<Shape> }
+
+// The request has to be one that some graph meets.
+pub fn build(edit rng: Rng, request: Request) -> Graph {
+  var edges = request.skeleton(edit rng)
+  if edges.size < request.edges { request.fill(edit rng, edit edges) }
+
+  // A solution mustn't be able to learn the construction from the labels or from the edges' order.
+  var labels = List.filled_by(request.vertices, vertex => vertex)
+  rng.shuffle(edit labels)
+  rng.shuffle(edit edges)
+  keeps_direction = request.shapes.has(:dag)
+  for edit edge in edges {
+    edge = Edge { from: labels[edge.from], to: labels[edge.to] }
+    if not keeps_direction and rng.below(2) == 0 { swap(edit edge.from, edit edge.to) }
+  }
+
+  Graph { vertices: request.vertices, edges }
+}
+
+// Returns the edges that connect the graph, if it has to be connected. Where two shapes are asked
+// for, the earlier one here also has the later at every size that allows both.
+fn Request.skeleton(self, edit rng: Rng) -> List<Edge> {
+  if @shapes.has(:path) {
+    path(@vertices)
+  } else if @shapes.has(:cycle) {
+    path(@vertices) + [Edge { from: 0, to: @vertices - 1 }]
+  } else if @shapes.has(:star) {
+    tree(@vertices, _ => 0)
+  } else if @shapes.has(:caterpillar) {
+    caterpillar(edit rng, @vertices, is_binary: @shapes.has(:binary))
+  } else if @shapes.has(:binary) {
+    tree(@vertices, vertex => (vertex - 1) / 2)
+  } else if @shapes.has(:tree) or @shapes.has(:connected) {
+    // This is Aldous's algorithm, which makes all trees equally likely once they're relabelled.
+    tree(@vertices, vertex => min(rng.below(@vertices), vertex - 1))
+  } else {
+    []
+  }
+}
+
+fn tree(vertices: Count, parent_of: fn(Int) -> Int) -> List<Edge> {
+  List.filled_by(vertices - 1, at => Edge { from: parent_of(at + 1), to: at + 1 })
+}
+
+fn path(vertices: Count) -> List<Edge> { tree(vertices, vertex => vertex - 1) }
+
+fn caterpillar(edit rng: Rng, vertices: Count, is_binary: Bool) -> List<Edge> {
+  spine = vertices.ceil_div(2)
+  tree(vertices, vertex => {
+    if vertex < spine { vertex - 1 } else if is_binary { vertex - spine } else { rng.below(spine) }
+  })
+}
+
+// Adds random edges until there are as many as requested.
+fn Request.fill(self, edit rng: Rng, edit edges: List<Edge>) {
+  if @shapes.has(:simple) or @shapes.has(:complete) { return @fill_simple(edit rng, edit edges) }
+
+  allows_loops = not @shapes.has(:loopless) and not @shapes.has(:dag)
+  while edges.size < @edges {
+    edge = random_edge(edit rng, @vertices)
+    if allows_loops or edge.from != edge.to { edges.push(edge) }
+  }
+}
+
+fn Request.fill_simple(self, edit rng: Rng, edit edges: List<Edge>) {
+  var taken = Set.of(edges)
+
+  // While at most half of the pairs are taken, guessing soon finds a free one.
+  if @edges <= @vertices * (@vertices - 1) / 4 {
+    while taken.size < @edges {
+      edge = random_edge(edit rng, @vertices)
+      if edge.from != edge.to { taken.add(edge) }
+    }
+
+    edges = taken.keys()
+    return
+  }
+
+  var free = List<Edge>()
+  for to in 0..@vertices {
+    for from in 0..to {
+      if not taken.has(Edge { from, to }) { free.push(Edge { from, to }) }
+    }
+  }
+
+  rng.shuffle(edit free)
+  edges.extend(free[..@edges - edges.size])
+}
+
+fn random_edge(edit rng: Rng, vertices: Count) -> Edge {
+  one = rng.below(vertices)
+  other = rng.below(vertices)
+  Edge { from: min(one, other), to: max(one, other) }
+}
