@@ -1,0 +1,48 @@
+// What a coach asks for, and which scoring groups a test belongs to.
+import ./layout { Input, Layout }
+import ./limits { Limit, meets_all }
+
+pub data Group { name: Text, points: Size, limits: List<Limit> = [] }
+
+// A kind of test. It's built within the limits of each group that it names, or, if it names none,
+// of each group that allows it.
+pub data Case {
+  name: Text,
+  count: Size = 1,  // How many tests of random size to build, besides the largest one.
+  groups: List<Text> = [],
+  limits: List<Limit> = [],
+}
+
+pub data Description {
+  task: Text = "",
+  seed: Int = 0,
+  layout: Layout = Layout {},
+  limits: List<Limit> = [],  // These hold in every group.
+  groups: List<Group> = [],
+  cases: List<Case> = [],
+}
+
+// Returns the positions of the groups that the input belongs to.
+pub fn Description.groups_of(self, input: Input) -> List<Int> {
+  // A test is in every group whose limits it meets, and in no other.
+  claim every at, group in @groups {
+    result.has(at) == (meets_all(input, @limits) and meets_all(input, group.limits))
+  }
+
+  // No contestant is scored on a test that breaks a promise of its group.
+  claim every at in result {
+    0 <= at < @groups.size and every limit in @groups[at].limits {
+      every rule in limit.rules {
+        if limits.obeys(input, rule) returns is_obeyed { is_obeyed }
+      }
+    }
+  }
+
+  var found = List<Int>()
+  if not meets_all(input, @limits) { return found }
+  for at, group in @groups {
+    if meets_all(input, group.limits) { found.push(at) }
+  }
+
+  found
+}
