@@ -1,0 +1,125 @@
+// Finds values for an input's numbers that satisfy constraints such as m <= n(n-1)/2.
+//
+// Each side of a constraint names at most one number, and never falls as that number rises. So the
+// minimum and the maximum of two solutions are solutions too: all numbers can be at their lowest at
+// once, or at their highest. And the lowest solution needs no search, since a broken constraint can
+// only be mended by raising its larger side. A new kind of Term has to keep this true.
+
+// A number that nothing limits ends up at one of these, just outside Int.
+const bottom = i128(Int.min_value()) - 1
+const top = i128(Int.max_value()) + 1
+
+pub type Curve = straight | at_least_zero | at_most_one | pairs
+
+// Stands for curve(number + offset).
+pub data Term { number: Size? = none, offset: i128 = 0, curve: Curve = :straight }
+
+pub data Constraint { smaller: Term, larger: Term }
+  where smaller.curve != :at_least_zero, larger.curve != :at_most_one
+
+// A set of solutions, which is never empty.
+pub type Space { constraints: List<Constraint>, pub readonly lowest: List<i128> }
+
+// Returns none if the constraints can't all hold.
+pub fn solve(number_count: Size, take constraints: List<Constraint>) -> Space? {
+  lowest = try lowest_solution(constraints, List.filled(number_count, bottom))
+  Space { constraints, lowest }
+}
+
+pub fn Space.highest(self, number: Size) -> i128 {
+  first_from(@lowest[number], floor => @lowest_with(number, floor) is none) - 1
+}
+
+// Keeps the solutions in which the number is at least `floor`, which can't be above its highest.
+pub fn Space.raise(edit self, number: Size, floor: i128) {
+  @lowest = @lowest_with(number, floor) else panic("a number was raised above its highest value")
+}
+
+pub fn Space.maximize(edit self, number: Size) { @raise(number, @highest(number)) }
+
+// Keeps the solutions in which the number is at its lowest.
+pub fn Space.minimize(edit self, number: Size) {
+  @constraints.push(Constraint {
+    smaller: Term { number },
+    larger: Term { offset: @lowest[number] },
+  })
+}
+
+fn Space.lowest_with(self, number: Size, floor: i128) -> List<i128>? {
+  var floors = @lowest
+  floors[number] = max(floors[number], floor)
+  lowest_solution(@constraints, floors)
+}
+
+fn Term.at(self, value: i128) -> i128 {
+  x = value + @offset
+  match @curve {
+    :straight => x
+    :at_least_zero => max(x, 0)
+    :at_most_one => min(x, 1)
+    // This is x(x-1)/2, halved first so that it fits.
+    :pairs => if x < 2 { 0 } else { x / 2 * (x - 1 + x % 2) }
+  }
+}
+
+fn Term.value(self, numbers: [i128]) -> i128 {
+  @at(if @number is some(number) { numbers[number] } else { 0 })
+}
+
+// Once such a constraint has been broken, its larger side has to follow its smaller step for step.
+fn Constraint.is_linear(self) -> Bool { @smaller.curve == :straight and @larger.curve != :pairs }
+
+// Returns the lowest solution that is nowhere below `numbers`.
+fn lowest_solution(constraints: [Constraint], take numbers: List<i128>) -> List<i128>? {
+  linear = constraints.filter(constraint => constraint.is_linear())
+  curved = constraints.filter(constraint => not constraint.is_linear())
+
+  // A constraint on pairs that is mended 2^16 times is past 2^30 edges, where no graph can be
+  // built.
+  for _ in 0..=(curved.size << 16) {
+    numbers = try settle_linear(linear, numbers)
+    raised = try mend_each(curved, numbers)
+    if raised == numbers { return numbers }
+    numbers = raised
+  }
+
+  none
+}
+
+// As in Bellman-Ford, numbers that still rise after one round for each are on a cycle such as
+// n < k <= n, and would rise forever.
+fn settle_linear(constraints: [Constraint], take numbers: List<i128>) -> List<i128>? {
+  for _ in 0..=numbers.size {
+    raised = try mend_each(constraints, numbers)
+    if raised == numbers { return numbers }
+    numbers = raised
+  }
+
+  none
+}
+
+// Raises the larger side of each broken constraint just enough. Returns none if one can't be
+// mended.
+fn mend_each(constraints: [Constraint], take numbers: List<i128>) -> List<i128>? {
+  for constraint in constraints {
+    needed = constraint.smaller.value(numbers)
+    if constraint.larger.value(numbers) >= needed { continue }
+
+    number = try constraint.larger.number
+    numbers[number] = first_from(numbers[number], value => constraint.larger.at(value) >= needed)
+    if numbers[number] > top { return none }
+  }
+
+  numbers
+}
+
+// Finds by bisection the first value from `start` that is high enough, or returns top + 1.
+fn first_from(start: i128, is_high_enough: fn(i128) -> Bool) -> i128 {
+  var low = start, high = top + 1
+  while low < high {
+    middle = low + (high - low) / 2
+    if is_high_enough(middle) { high = middle } else { low = middle + 1 }
+  }
+
+  low
+}
