@@ -32,6 +32,12 @@ pub fn Amount.value(self, numbers: [Int]) -> i128 {
   if @number is some(number) { i128(numbers[number]) + @offset } else { @offset }
 }
 
+pub fn Layout.find_sequence(self, name: Str) -> Size? {
+  @sequences.find_where(slot => slot.name == name)
+}
+
+pub fn Layout.find_graph(self, name: Str) -> Size? { @graphs.find_where(slot => slot.name == name) }
+
 // Returns whether each sequence and graph is as large as the input's own numbers say.
 pub fn Layout.fits(self, input: Input) -> Bool {
   for at, slot in @sequences {

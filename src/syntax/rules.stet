@@ -1,0 +1,89 @@
+// Reads a limit, such as `1 <= k < n` or `g is simple connected`.
+import scan { Scanner }
+import /src/graphs
+import /src/layout { Amount, Layout }
+import /src/limits { Rule }
+import /src/sequences
+import ./amounts { name_chars, read_name }
+
+type Operand = amount(Amount) | items(sequence: Size)
+
+pub fn read_rules(edit line: Scanner, layout: Layout) -> List<Rule> {
+  var ahead = line
+  name = ahead.eat_word(name_chars)
+  if not ahead.eat_keyword("is", name_chars) { return read_comparisons(edit line, layout) }
+
+  line = ahead
+  var rules = List<Rule>()
+  loop {
+    if layout.find_graph(name) is some(graph) {
+      rules.push(:graph_is(graph, read_graph_shape(edit line)))
+    } else if layout.find_sequence(name) is some(sequence) {
+      rules.push(:sequence_is(sequence, read_sequence_shape(edit line)))
+    } else {
+      fail line.error("`{name}` isn't declared as a sequence or a graph above")
+    }
+
+    if line.skip_to_token() is none { return rules }
+  }
+}
+
+fn read_graph_shape(edit line: Scanner) -> graphs.Shape {
+  name = read_name(edit line)
+  graphs.Shape.from_name(name) else {
+    known = graphs.Shape.all.map(shape => shape.name).join(", ")
+    fail line.error("`{name}` isn't a shape of a graph. Those are: {known}")
+  }
+}
+
+fn read_sequence_shape(edit line: Scanner) -> sequences.Shape {
+  name = read_name(edit line)
+  match name {
+    "sorted" => :sorted
+    "reversed" => :reversed
+    "constant" => :constant
+    "distinct" => :distinct
+    "permutation" => :permutation
+    "nearly_sorted" => :nearly_sorted(amounts.read_count(edit line))
+    else => {
+      known = "sorted, reversed, constant, distinct, permutation, nearly_sorted K"
+      fail line.error("`{name}` isn't a shape of a sequence. Those are: {known}")
+    }
+  }
+}
+
+fn read_comparisons(edit line: Scanner, layout: Layout) -> List<Rule> {
+  var rules = List<Rule>(), left = read_operand(edit line, layout)
+  loop {
+    sign = ["<=", ">=", "<", ">", "="].first_where(sign => line.eat_token(sign))
+      else fail line.error("expected <=, <, =, > or >=")
+    right = read_operand(edit line, layout)
+    gap = if sign.ends_with("=") { 0 } else { 1 }
+    if not sign.starts_with(">") { rules.push(ordered(line, left, right, gap)) }
+    if not sign.starts_with("<") { rules.push(ordered(line, right, left, gap)) }
+
+    if line.skip_to_token() is none { return rules }
+    left = right
+  }
+}
+
+fn read_operand(edit line: Scanner, layout: Layout) -> Operand {
+  var ahead = line
+  if layout.find_sequence(ahead.eat_word(name_chars)) is some(sequence) {
+    line = ahead
+    return :items(sequence)
+  }
+
+  :amount(amounts.read_amount(edit line, layout))
+}
+
+// Returns the rule that `smaller + gap <= larger`.
+fn ordered(line: Scanner, smaller: Operand, larger: Operand, gap: Int) -> Rule {
+  match (smaller, larger) {
+    (:amount(low), :amount(high)) => :at_most(amounts.shifted(line, low, gap), high)
+    (:items(sequence), :amount(high)) => :items_at_most(sequence, amounts.shifted(line, high, -gap))
+    (:amount(low), :items(sequence)) if low.number is none =>
+      :items_at_least(sequence, amounts.shifted(line, low, gap).offset)
+    else => fail line.error("the lower limit of a sequence's items has to be a constant")
+  }
+}

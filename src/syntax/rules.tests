@@ -1,0 +1,41 @@
+import /src/layout { GraphSlot, SequenceSlot }
+
+const n = Amount { number: 0 }
+
+fn rules(text: Str) -> List<Rule> {
+  var line = scan.new(text)
+  read_rules(edit line, Layout {
+    numbers: ["n"],
+    sequences: [SequenceSlot { name: "a", length: n }],
+    graphs: [GraphSlot { name: "g", vertices: n, edges: n }],
+  })
+}
+
+fn mistake(text: Str) -> Text {
+  _ = rules(text) catch e { return e.message }
+  "accepted"
+}
+
+test "comparisons" {
+  five = Amount { offset: 5 }
+  expect rules("1 <= a <= n") == [:items_at_least(0, 1), :items_at_most(0, n)]
+  expect rules("0 < a < n")
+    == [:items_at_least(0, 1), :items_at_most(0, Amount { ..n, offset: -1 })]
+  expect rules(each("n >= 5", "n > 4", "4<n")) == [:at_most(five, n)]
+  expect rules("n = 5") == [:at_most(n, five), :at_most(five, n)]
+}
+
+test "shapes" {
+  expect rules("g is simple connected") == [:graph_is(0, :simple), :graph_is(0, :connected)]
+  expect rules("a is nearly_sorted 3 distinct")
+    == [:sequence_is(0, :nearly_sorted(3)), :sequence_is(0, :distinct)]
+}
+
+test "mistakes" {
+  expect mistake(each("n", "n <= 5, n >= 1", "n != 3", "n <= 1e9")) == "expected <=, <, =, > or >="
+  expect mistake(each("n <= a", "a <= a", "a = n")).contains("has to be a constant")
+  expect mistake("g is sorted").contains("isn't a shape of a graph")
+  expect mistake("a is tree").contains("isn't a shape of a sequence")
+  expect mistake("n is tree") == "`n` isn't declared as a sequence or a graph above"
+  expect mistake("g is") == "expected a name"
+}
