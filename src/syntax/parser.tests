@@ -1,0 +1,69 @@
+const sample = """
+  task drz  # Drzewo
+  seed 7
+  input
+    line n q
+    sequence a length n
+    tree t vertices n weights w c
+    graph g vertices n edges q
+    columns x y length q
+
+  limits
+    1 <= n <= 10^5  # as in the statement
+  group 1 points 40
+    t is path
+  group duże points 60
+  case długa-ścieżka count 3 groups 1 duże
+    a is nearly_sorted 2
+  """
+
+fn mistake(text: Str) -> Text {
+  _ = parse(text) catch e { return e.message }
+  "accepted"
+}
+
+test "every part of a description is read" {
+  description = parse(sample)
+  expect description.task == "drz" and description.seed == 7
+  expect description.layout.parts
+    == [:line([0, 1]), :sequence(0), :edges(0, [1, 2]), :edges(1, []), :columns([3, 4])]
+  expect description.layout.sequences.map(slot => slot.length.value([10, 4])) == [10, 9, 9, 4, 4]
+  expect description.limits.map(limit => "{limit.line}: {limit.text}")
+    == ["6: tree t vertices n weights w c", "11: 1 <= n <= 10^5"]
+  expect description.groups.map(group => "{group.name} {group.points} {group.limits.size}")
+    == ["1 40 1", "duże 60 0"]
+
+  case = description.cases[0]
+  expect case.name == "długa-ścieżka" and case.count == 3 and case.groups == ["1", "duże"]
+  expect case.limits[0].rules == [:sequence_is(0, :nearly_sorted(2))]
+}
+
+test "a file from Windows reads the same" {
+  expect parse("\u{feff}" + sample.replace("\n", "\r\n")) == parse(sample)
+}
+
+test "a mistake names its line" {
+  expect mistake("task a\ntask b") == "line 2: `task` is given twice"
+  expect mistake("task a/../b") == "line 1: unexpected `/../b`"
+  expect mistake("input\n line n\n tree t vertices n weights t") == "line 3: `t` is declared twice"
+  expect mistake("input\n sequence a length n") == "line 2: `n` isn't declared as a number above"
+  expect mistake("group 1") == "line 1: expected `points`"
+  expect mistake("group 1 points -5") == "line 1: expected a number from 0 to 2^56"
+  expect mistake("group 1 points 5\ngroup 1 points 5") == "line 2: group 1 is given twice"
+  expect mistake("case a\ncase a") == "line 2: case a is given twice"
+  expect mistake("case a groups 9") == "line 1: there is no group 9 above"
+  expect mistake(" n <= 5").starts_with("line 1: an indented line")
+  expect mistake("limits\nn <= 5").ends_with("Other lines are indented")
+}
+
+test "a description needs a task, an input and a group" {
+  expect mistake("") == "the description has no task"
+  expect mistake("task a") == "the description has no input"
+  expect mistake("task a\ninput\n line n") == "the description has no group"
+}
+
+test "a damaged description is read or refused, without a panic" (position: u16, byte: u8) {
+  var bytes = copy sample.bytes
+  bytes[Int(position) % bytes.size] = byte
+  _ = mistake(bytes.utf8_lossy())
+}
