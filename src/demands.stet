@@ -1,0 +1,166 @@
+// Gathers what a list of limits asks of each part of an input, works out which numbers allow that,
+// and builds an input for such numbers.
+import random { Rng }
+import ./graph_builder
+import ./graphs
+import ./layout { Amount, GraphSlot, Input, Layout, SequenceSlot }
+import ./limits { Limit }
+import ./sequence_builder { Values }
+import ./sequences
+import ./solver { Constraint, Curve, Space, Term }
+
+pub data SequenceDemand {
+  slot: SequenceSlot,
+  lows: List<Int> = [],
+  highs: List<Amount> = [],
+  shapes: List<sequences.Shape> = [],
+}
+
+pub data GraphDemand { slot: GraphSlot, shapes: List<graphs.Shape> = [] }
+
+pub data Demands {
+  numbers: List<Text>,
+  comparisons: List<Constraint> = [],
+  sequences: List<SequenceDemand>,
+  graphs: List<GraphDemand>,
+}
+
+pub fn Demands.new(layout: Layout, limits: [Limit]) -> Demands {
+  var demands = Demands {
+    numbers: layout.numbers,
+    sequences: layout.sequences.map(slot => SequenceDemand { slot }),
+    graphs: layout.graphs.map(slot => GraphDemand { slot }),
+  }
+
+  for rule in limits.flat_map(limit => limit.rules) {
+    match rule {
+      :at_most(smaller, larger) => demands.comparisons.push(at_most(term(smaller), term(larger)))
+      :items_at_least(sequence, low) => demands.sequences[sequence].lows.push(low)
+      :items_at_most(sequence, high) => demands.sequences[sequence].highs.push(high)
+      :sequence_is(sequence, shape) => demands.sequences[sequence].add_shape(shape)
+      :graph_is(graph, shape) => demands.graphs[graph].shapes.push(shape)
+    }
+  }
+
+  demands
+}
+
+// A permutation is just distinct items from 1 to its length.
+fn SequenceDemand.add_shape(edit self, shape: sequences.Shape) {
+  @shapes.push(shape)
+  if shape is :permutation {
+    @shapes.push(:distinct)
+    @lows.push(1)
+    @highs.push(@slot.length)
+  }
+}
+
+// Returns exactly the numbers for which some input meets the demands, or none if there are none.
+pub fn Demands.solve(self) -> Space? {
+  constraints = @comparisons
+    + @sequences.flat_map(sequence => sequence.constraints())
+    + @graphs.flat_map(graph => graph.constraints())
+  solver.solve(@numbers.size, constraints)
+}
+
+fn SequenceDemand.constraints(self) -> List<Constraint> {
+  length = term(@slot.length)
+  is_distinct = @shapes.has(:distinct)
+  var constraints: List<Constraint> = [at_most(constant(0), length)]
+
+  if @lows.max() is some(low) {
+    values_needed = if is_distinct { length } else { term(@slot.length, curve: :at_most_one) }
+    for high in @highs {
+      constraints.push(at_most(values_needed, term(high, 1 - i128(low), :at_least_zero)))
+    }
+  }
+
+  if is_distinct {
+    for longest in @shapes.filter_map(shape => @longest_if_distinct(shape)) {
+      constraints.push(at_most(length, constant(longest)))
+    }
+  }
+
+  constraints
+}
+
+fn SequenceDemand.longest_if_distinct(self, shape: sequences.Shape) -> Int? {
+  match shape {
+    :constant => 1
+    :sorted if @shapes.has(:reversed) => 1
+    // Reversing puts every item out of place, apart from the middle one of an odd number.
+    :nearly_sorted(most) if @shapes.has(:reversed) => most | 1
+    else => none
+  }
+}
+
+fn GraphDemand.constraints(self) -> List<Constraint> {
+  vertices = term(@slot.vertices)
+  edges = term(@slot.edges)
+  tree_edges = term(@slot.vertices, -1)
+  pairs = term(@slot.vertices, curve: :pairs)
+
+  var constraints: List<Constraint> = [at_most(constant(1), vertices), at_most(constant(0), edges)]
+  for shape in @shapes {
+    constraints.append(match shape {
+      :loopless | :dag => [at_most(term(@slot.edges, curve: :at_most_one), tree_edges)]
+      :simple => [at_most(edges, pairs)]
+      :connected => [at_most(tree_edges, edges)]
+      :complete => equal(edges, pairs)
+      :cycle => equal(edges, vertices) + [at_most(constant(3), vertices)]
+      :tree | :path | :star | :caterpillar | :binary => equal(edges, tree_edges)
+    })
+  }
+
+  if @shapes.has(:star) {
+    if @shapes.has(:path) { constraints.push(at_most(edges, constant(2))) }
+    if @shapes.has(:binary) { constraints.push(at_most(edges, constant(3))) }
+  }
+
+  constraints
+}
+
+fn term(amount: Amount, plus: i128 = 0, curve: Curve = :straight) -> Term {
+  Term { number: amount.number, offset: plus + amount.offset, curve }
+}
+
+fn constant(value: Int) -> Term { Term { offset: value } }
+
+fn at_most(smaller: Term, larger: Term) -> Constraint { Constraint { smaller, larger } }
+
+fn equal(one: Term, other: Term) -> List<Constraint> { [at_most(one, other), at_most(other, one)] }
+
+// Returns the lowest and the highest value that an item may have, or none if one is unlimited.
+pub fn SequenceDemand.value_range(self, numbers: [Int]) -> (Int, Int)? {
+  high = try @highs.map(amount => amount.value(numbers)).min()
+  (try @lows.max(), try Int.of(high))
+}
+
+// The numbers have to be one of the solutions, with sizes that can be built.
+pub fn Demands.build(self, edit rng: Rng, numbers: [Int], values: Values) -> Input {
+  Input {
+    numbers,
+    sequences: @sequences.map(sequence => sequence.build(edit rng, numbers, values)),
+    graphs: @graphs.map(graph => graph.build(edit rng, numbers)),
+  }
+}
+
+fn SequenceDemand.build(self, edit rng: Rng, numbers: [Int], values: Values) -> List<Int> {
+  length = Int(@slot.length.value(numbers))
+  if length == 0 { return [] }
+
+  (low, high) = @value_range(numbers) else panic("a sequence without limits was built")
+  sequence_builder.build(edit rng, sequence_builder.Request {
+    length,
+    low,
+    high,
+    shapes: @shapes,
+    values,
+  })
+}
+
+fn GraphDemand.build(self, edit rng: Rng, numbers: [Int]) -> graphs.Graph {
+  vertices = Int(@slot.vertices.value(numbers))
+  edges = Int(@slot.edges.value(numbers))
+  graph_builder.build(edit rng, graph_builder.Request { vertices, edges, shapes: @shapes })
+}
