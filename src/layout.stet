@@ -38,6 +38,17 @@ pub fn Layout.find_sequence(self, name: Str) -> Size? {
 
 pub fn Layout.find_graph(self, name: Str) -> Size? { @graphs.find_where(slot => slot.name == name) }
 
+// Lists each count of vertices, edges or items, with the name of the graph or sequence that has it.
+pub fn Layout.sizes(self) -> List<(Text, Amount)> {
+  var sizes = List<(Text, Amount)>()
+  for slot in @graphs {
+    sizes.append([(slot.name, slot.vertices), (slot.name, slot.edges)])
+  }
+
+  for slot in @sequences { sizes.push((slot.name, slot.length)) }
+  sizes
+}
+
 // Returns whether each sequence and graph is as large as the input's own numbers say.
 pub fn Layout.fits(self, input: Input) -> Bool {
   for at, slot in @sequences {

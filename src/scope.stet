@@ -1,0 +1,92 @@
+// Accepts a list of limits that tests can be built for, or says why there can't be any.
+import random { Rng }
+import ./demands { Demands }
+import ./draws
+import ./graphs
+import ./layout { Layout }
+import ./limits { Limit }
+import ./solver { Space }
+
+pub type Problem = conflict(List<Limit>) | unlimited(name: Text) | too_large(name: Text, size: i128)
+
+// The numbers that a list of limits allows. An input can be built for each choice of them.
+pub type Scope {
+  pub readonly limits: List<Limit>,
+  pub readonly demands: Demands,
+  pub readonly smallest: List<Int>,
+  pub readonly largest: List<Int>,
+  space: Space,
+  sizes: List<Size>,  // The numbers that count items, vertices or edges.
+}
+
+pub fn Scope.new(layout: Layout, limits: [Limit]) -> Scope {
+  demands = Demands(layout, limits)
+  space = demands.solve() else fail Problem.conflict(narrow_conflict(layout, limits))
+
+  var smallest = List<Int>(), largest = List<Int>()
+  for number, name in layout.numbers {
+    smallest.push(Int.of(space.lowest[number]) else fail Problem.unlimited(name))
+    largest.push(Int.of(space.highest(number)) else fail Problem.unlimited(name))
+  }
+
+  for sequence in demands.sequences {
+    if sequence.value_range(largest) is none { fail Problem.unlimited(sequence.slot.name) }
+  }
+
+  var sizes = List<Size>()
+  for (name, amount) in layout.sizes() {
+    size = amount.value(largest)
+    if size > graphs.max_size { fail Problem.too_large(name, size) }
+    if amount.number is some(number) { sizes.push_unique(number) }
+  }
+
+  Scope { limits, demands, smallest, largest, space, sizes }
+}
+
+// Drops limits that can't all hold, until each one that's left is needed for the conflict.
+fn narrow_conflict(layout: Layout, limits: [Limit]) -> List<Limit> {
+  var needed = copy limits
+  for at in reverse 0..limits.size {
+    others = needed[..at] + needed[at + 1..]
+    if Demands(layout, others).solve() is none { needed = others }
+  }
+
+  needed
+}
+
+// The message may have several lines.
+pub fn Problem.message(self) -> Text {
+  match self {
+    :conflict([]) => "no input has the sizes that the input section gives"
+    :conflict(limits) => "no input meets all of these:"
+      + limits.map(limit => "\n  line {limit.line}: {limit.text}").join("")
+    :unlimited(name) => "`{name}` needs a lower and an upper limit, within 64 bits"
+    :too_large(name, size) => "`{name}` could have a size of {size}, and at most 2^30 can be built"
+  }
+}
+
+// Makes every other size as large as it can be, then this number as small as they allow, and then
+// the rest large. For a graph's m that gives a sparse graph, and for its n a dense one.
+pub fn Scope.largest_with_least(self, number: Size) -> List<Int> {
+  var space = copy @space
+  for size in @sizes {
+    if size != number { space.maximize(size) }
+  }
+
+  space.minimize(number)
+  for other in 0..@largest.size { space.maximize(other) }
+  space.lowest.map(value => Int(value))
+}
+
+// Sizes are drawn first, so that a number such as k <= n doesn't skew them.
+pub fn Scope.random_numbers(self, edit rng: Rng) -> List<Int> {
+  var order = copy @sizes, space = copy @space
+  for number in 0..@largest.size { order.push_unique(number) }
+  for number in order {
+    floor = draws.between(edit rng, Int(space.lowest[number]), Int(space.highest(number)))
+    space.raise(number, floor)
+    space.minimize(number)
+  }
+
+  space.lowest.map(value => Int(value))
+}

@@ -1,0 +1,57 @@
+import ./syntax/parser
+
+// The limits start at line 6.
+fn scope(limits: [Str]) -> Scope {
+  start = "task t\ninput\n line n m k\n graph g vertices n edges m weights w\nlimits\n "
+  description = parser.parse(start + limits.join("\n ") + "\ngroup 1 points 1")
+  Scope(description.layout, description.limits)
+}
+
+fn problem(limits: [Str]) -> Text {
+  _ = scope(limits) catch Problem(found) { return found.message() }
+  "accepted"
+}
+
+fn roads(shapes: Str) -> Scope {
+  scope(["n <= 100", "m <= 300", "1 <= k <= n", "w = 1", "g is {shapes}"])
+}
+
+test "the corners of a simple connected graph" {
+  found = roads("simple connected")
+  expect found.smallest == [1, 0, 1] and found.largest == [100, 300, 100]
+  expect found.largest_with_least(0) == [25, 300, 25]
+  expect found.largest_with_least(1) == [100, 99, 100]
+  expect found.largest_with_least(2) == [100, 300, 1]
+}
+
+test "a shape can put a stated limit out of reach" {
+  expect roads("tree").largest == [100, 99, 100]
+  expect roads("path star").largest == [3, 2, 3]
+}
+
+test "random numbers avoid the gaps between complete graphs" (seed: Int) {
+  var rng = random.new(seed)
+  [n, m, k] = roads("complete").random_numbers(edit rng) else panic("three numbers")
+  expect m == n * (n - 1) / 2 and 1 <= k <= n <= 25
+}
+
+test "items with no possible value leave just the empty sequence" {
+  expect scope(["n <= 9", "m <= 10^9", "k = 0", "1 <= w < m", "w is distinct"]).largest == [9, 0, 0]
+}
+
+test "a conflict names only the lines that cause it" {
+  expect problem(["n <= 4", "k = 1", "g is connected", "g is simple", "m >= 7", "w = 1"])
+    == "no input meets all of these:\n  line 6: n <= 4\n  line 9: g is simple\n  line 10: m >= 7"
+}
+
+test "everything needs limits" {
+  expect problem(["n <= 4", "m <= 4", "k <= 1", "w = 1"]).starts_with("`k` needs")
+  expect problem(["n <= 4", "k = 1", "w = 1"]).starts_with("`m` needs")
+  expect problem(["n <= 4", "m <= 4", "k = 1", each("w >= 1", "w <= 1")]).starts_with("`w` needs")
+  expect problem(["n <= 4", "g is simple", "-2^63 <= k <= 2^63-1", "w = 1"]) == "accepted"
+}
+
+test "a size that can't be built is refused" {
+  expect problem(["n <= 2^30+1", "m <= 4", "k = 1", "w = 1"])
+    == "`g` could have a size of 1073741825, and at most 2^30 can be built"
+}
