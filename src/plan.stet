@@ -1,0 +1,123 @@
+// Decides which tests to build. Every refusal comes from here, before any test exists.
+import random { Rng }
+import sha256
+import ./description { Case, Description, Group }
+import ./layout { Input, Layout }
+import ./limits { meets_all }
+import ./scope { Scope }
+import ./sequence_builder { Values }
+
+pub data Refusal { message: Text }
+
+pub data CasePlan { case: Case, scope: Scope }
+
+pub data GroupPlan {
+  name: Text,
+  scope: Scope,
+  cases: List<CasePlan> = [],
+  skipped: Map<Text, scope.Problem> = Map(),  // The cases that this group's limits rule out.
+}
+
+// All that is needed to build one test.
+pub data Recipe { origin: Text, scope: Scope, numbers: List<Int>, values: Values, rng: Rng }
+
+// Returns a plan for each of the description's groups.
+pub fn plan_groups(description: Description) -> List<GroupPlan> {
+  plans = description.groups.map(group => plan_group(description, group))
+  for case in description.cases {
+    if plans.all(plan => plan.skipped.has(case.name)) {
+      reasons = plans.map(plan => "\nin group {plan.name}, {plan.skipped[case.name].message()}")
+      fail Refusal { message: "case {case.name} fits no group:{reasons.join("")}" }
+    }
+  }
+
+  plans
+}
+
+fn plan_group(description: Description, group: Group) -> GroupPlan {
+  group_scope = Scope(description.layout, description.limits + group.limits) catch problem {
+    fail Refusal { message: "group {group.name}: {problem.message()}" }
+  }
+
+  var plan = GroupPlan { name: group.name, scope: group_scope }
+  for case in description.cases {
+    is_requested = case.groups.has(group.name)
+    if not is_requested and not case.groups.is_empty() { continue }
+
+    case_scope = Scope(description.layout, group_scope.limits + case.limits) catch problem {
+      if is_requested {
+        fail Refusal { message: "case {case.name} in group {group.name}: {problem.message()}" }
+      }
+
+      plan.skipped[case.name] = problem
+      continue
+    }
+
+    plan.cases.push(CasePlan { case, scope: case_scope })
+  }
+
+  plan
+}
+
+pub fn GroupPlan.recipes(self, seed: Int) -> List<Recipe> {
+  var recipes: List<Recipe> = [@recipe(seed, "smallest", @scope, @scope.smallest, :lowest)]
+  for planned in @cases {
+    for count in 1..=planned.case.count {
+      var recipe = @recipe(seed, "case {planned.case.name}, random {count}", planned.scope, [])
+      recipe.numbers = planned.scope.random_numbers(edit recipe.rng)
+      recipes.push(recipe)
+    }
+
+    recipes.push(
+      @recipe(seed, "case {planned.case.name}, largest", planned.scope, planned.scope.largest)
+    )
+  }
+
+  recipes + @largest_recipes(seed)
+}
+
+fn GroupPlan.largest_recipes(self, seed: Int) -> List<Recipe> {
+  largest = @scope.largest
+  var recipes: List<Recipe> = [@recipe(seed, "largest", @scope, largest)]
+  if not @scope.demands.sequences.is_empty() {
+    recipes.push(@recipe(seed, "largest, lowest items", @scope, largest, :lowest))
+    recipes.push(@recipe(seed, "largest, highest items", @scope, largest, :highest))
+  }
+
+  for number, name in @scope.demands.numbers {
+    numbers = @scope.largest_with_least(number)
+    if numbers != largest and numbers != @scope.smallest {
+      recipes.push(@recipe(seed, "largest, least {name}", @scope, numbers))
+    }
+  }
+
+  recipes
+}
+
+// A test's randomness comes from its origin and not its position, so that adding a case or a group
+// leaves the other tests as they were.
+fn GroupPlan.recipe(
+  self,
+  seed: Int,
+  purpose: Str,
+  scope: Scope,
+  numbers: [Int],
+  values: Values = :spread,
+) -> Recipe {
+  origin = "group {@name}: {purpose}"
+  rng = random.new(sha256.sha256("{seed} {origin}").load_le64(0))
+  Recipe { origin, scope, numbers, values, rng }
+}
+
+// The builders aren't trusted: what they make is judged like any other input.
+pub fn Recipe.build(self, layout: Layout) -> Input {
+  claim layout.fits(result) and meets_all(result, @scope.limits)
+
+  var rng = copy @rng
+  input = @scope.demands.build(edit rng, @numbers, @values)
+  if not layout.fits(input) or not meets_all(input, @scope.limits) {
+    panic("a test breaks the limits that it was built for")
+  }
+
+  input
+}

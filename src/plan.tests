@@ -1,0 +1,84 @@
+import ./syntax/parser
+
+// What follows this starts at line 12.
+const start = """
+  task t
+  input
+    line n m
+    graph g vertices n edges m
+  limits
+    4 <= n <= 50
+    g is simple connected
+  group 1 points 30
+    g is path
+  group 2 points 70
+    m <= 100
+
+  """
+
+fn plans(rest: Str) -> List<GroupPlan> { plan_groups(parser.parse(start + rest)) }
+
+fn refusal(rest: Str) -> Text {
+  _ = plans(rest) catch Refusal(found) { return found.message }
+  "accepted"
+}
+
+fn inputs(rest: Str, seed: Int) -> List<Input> {
+  layout = parser.parse(start).layout
+  plans(rest).flat_map(plan => plan.recipes(seed)).map(recipe => recipe.build(layout))
+}
+
+test "a group gets its cases and its corners" {
+  recipes = plans("case small count 2\n n = 5\n m = 6\ncase star count 0\n g is star")[1].recipes(0)
+  expect recipes.map(recipe => "{recipe.origin} {recipe.numbers}") == [
+    "group 2: smallest [4, 3]",
+    "group 2: case small, random 1 [5, 6]",
+    "group 2: case small, random 2 [5, 6]",
+    "group 2: case small, largest [5, 6]",
+    "group 2: case star, largest [50, 49]",
+    "group 2: largest [50, 100]",
+    "group 2: largest, least n [15, 100]",
+    "group 2: largest, least m [50, 49]",
+  ]
+}
+
+test "a case skips the groups that rule it out, and those that it doesn't name" {
+  found = plans("case star\n g is star\ncase any groups 1")
+  expect found.map(plan => plan.cases.map(planned => planned.case.name)) == [["any"], ["star"]]
+  expect found.map(plan => plan.skipped.keys()) == [["star"], []]
+}
+
+test "a case is refused if a group that it names rules it out" {
+  expect refusal("case star groups 1 2\n g is star") == """
+    case star in group 1: no input meets all of these:
+      line 6: 4 <= n <= 50
+      line 9: g is path
+      line 13: g is star
+    """
+}
+
+test "a case is refused if every group rules it out" {
+  expect refusal("case dense\n m = 101") == """
+    case dense fits no group:
+    in group 1, no input meets all of these:
+      line 6: 4 <= n <= 50
+      line 9: g is path
+      line 13: m = 101
+    in group 2, no input meets all of these:
+      line 11: m <= 100
+      line 13: m = 101
+    """
+}
+
+test "an impossible group is refused" {
+  expect refusal("group 3 points 0\n m < 3").starts_with("group 3: no input meets")
+}
+
+test "the seed decides the tests" (seed: i32) {
+  expect inputs("", seed) == inputs("", seed) and inputs("", seed) != inputs("", Int(seed) + 1)
+}
+
+test "adding a case leaves the other tests as they were" {
+  after = inputs("case new\ncase old", 5)
+  expect inputs("case old", 5).all(input => after.has(input))
+}
