@@ -1,0 +1,60 @@
+// Numbers the tests, and keeps one of each. A pack remembers only facts about its tests, so just
+// one input has to be in memory at a time.
+import sha256
+import ./description { Description }
+import ./layout { Input }
+
+pub data Test {
+  number: Int,
+  file: Text,
+  numbers: List<Int>,
+  groups: List<Int>,
+  origins: List<Text>,  // Every recipe that gave this input.
+}
+
+pub data File { name: Text, text: Text }
+
+// The tests are in order, and each one's key is the SHA-256 of its file.
+pub type Pack { pub readonly description: Description, pub readonly tests: Map<[u8; 32], Test> }
+
+pub fn Pack.new(take description: Description) -> Pack { Pack { description, tests: Map() } }
+
+spec fn Pack.has_file(self, text: Str) -> Bool { @tests.has(sha256.sha256(text)) }
+
+// Returns the file to write, or none if an earlier test has the same one.
+pub fn Pack.add(edit self, origin: Str, input: Input) -> File? {
+  // No file is handed out twice: it was new, it's now known, and nothing is ever forgotten.
+  claim if result is some(file) { not (old self).has_file(file.text) and @has_file(file.text) }
+  claim every digest, earlier in old @tests {
+    @tests.get(digest) is some(kept) and kept.file == earlier.file and kept.groups == earlier.groups
+  }
+
+  // A file is listed with the groups of the input that it holds.
+  claim if result is some(file) {
+    file.text == @description.layout.render(input)
+      and @tests.get(sha256.sha256(file.text)) is some(added)
+      and added.file == file.name
+      and added.groups == @description.groups_of(input)
+  }
+
+  text = @description.layout.render(input)
+  digest = sha256.sha256(text)
+  if edit @tests.get(digest) is some(earlier) {
+    earlier.origins.push(origin)
+    return none
+  }
+
+  number = @tests.size + 1
+  file = "in/{@description.task}{number.zero_pad(3)}.in"
+  groups = @description.groups_of(input)
+  @tests[digest] = Test { number, file, numbers: input.numbers, groups, origins: [origin] }
+  File { name: file, text }
+}
+
+pub fn Pack.tests_in(self, group: Int) -> List<Test> {
+  claim every test: Test {
+    result.has(test) == (@tests.values().has(test) and test.groups.has(group))
+  }
+
+  @tests.values().filter(test => test.groups.has(group))
+}
