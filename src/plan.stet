@@ -44,7 +44,7 @@ fn plan_group(description: Description, group: Group) -> GroupPlan {
     is_requested = case.groups.has(group.name)
     if not is_requested and not case.groups.is_empty() { continue }
 
-    case_scope = Scope(description.layout, group_scope.limits + case.limits) catch problem {
+    case_scope = Scope(description.layout, copy group_scope.limits + case.limits) catch problem {
       if is_requested {
         fail Refusal { message: "case {case.name} in group {group.name}: {problem.message()}" }
       }

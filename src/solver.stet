@@ -78,7 +78,7 @@ fn lowest_solution(constraints: [Constraint], take numbers: List<i128>) -> List<
   // built.
   for _ in 0..=(curved.size << 16) {
     numbers = try settle_linear(linear, numbers)
-    raised = try mend_each(curved, numbers)
+    raised = try mend_each(curved, copy numbers)
     if raised == numbers { return numbers }
     numbers = raised
   }
@@ -90,7 +90,7 @@ fn lowest_solution(constraints: [Constraint], take numbers: List<i128>) -> List<
 // n < k <= n, and would rise forever.
 fn settle_linear(constraints: [Constraint], take numbers: List<i128>) -> List<i128>? {
   for _ in 0..=numbers.size {
-    raised = try mend_each(constraints, numbers)
+    raised = try mend_each(constraints, copy numbers)
     if raised == numbers { return numbers }
     numbers = raised
   }
