@@ -3,6 +3,7 @@
 import sha256
 import ./description { Description }
 import ./layout { Input }
+import ./plan { GroupPlan }
 
 pub data Test {
   number: Int,
@@ -57,4 +58,16 @@ pub fn Pack.tests_in(self, group: Int) -> List<Test> {
   }
 
   @tests.values().filter(test => test.groups.has(group))
+}
+
+// Builds every planned test, and passes each new file to `write`.
+pub fn generate<E>(description: Description, plans: [GroupPlan], write: fn(File) fails E) -> Pack {
+  var pack = Pack(description)
+  for plan in plans {
+    for recipe in plan.recipes(description.seed) {
+      if pack.add(recipe.origin, recipe.build(description.layout)) is some(file) { write(file) }
+    }
+  }
+
+  pack
 }

@@ -1,0 +1,27 @@
+// Saves a pack as a folder, which appears whole or not at all.
+import file_trees { TreeWriter }
+import system
+import ./description { Description }
+import ./manifest
+import ./pack { File, Pack }
+import ./plan { GroupPlan }
+
+pub fn save(folder: Path, description: Description, plans: [GroupPlan]) -> Pack {
+  options = system.TreeOptions {
+    max_total_bytes: Size.largest(),
+    max_entries: Size.largest(),
+    mode: 0o666,
+    allow_empty_target: true,
+  }
+
+  var saved = Pack(description)
+  file_trees.save_tree_with(folder, options, tree => {
+    tree.add_folder("in")
+    saved = pack.generate(description, plans, file => write(edit tree, file))
+    write(edit tree, manifest.file(saved))
+  })
+
+  saved
+}
+
+fn write(edit tree: TreeWriter, file: File) { tree.add_file(file.name, add => add(file.text)) }
