@@ -57,6 +57,25 @@ test "a whole pack is written" with scenarios {
   })
 }
 
+test "the table names the tests that reach each extreme" with scenarios {
+  with_tool(() => {
+    expect run_command("counting out").exit_code == 0
+    expect read_file("out/extremes.txt") == """
+      group  extreme        value  tests
+      1      min n          1      1
+      1      max n          2      2
+      1      min a          1      1-2
+      1      max a          2      2
+      2      min n          1      1
+      2      max n          4      4
+      2      min a          1      1-4
+      2      max a          4      4
+      2      largest three  n=3    3
+
+      """
+  })
+}
+
 test "--seed overrides the description's" with scenarios {
   with_tool(() => {
     for arguments in ["a", "b --seed 5", "c --seed 6"] {

@@ -2,6 +2,7 @@
 import file_trees { TreeWriter }
 import system
 import ./description { Description }
+import ./extremes_table
 import ./manifest
 import ./pack { File, Pack }
 import ./plan { GroupPlan }
@@ -14,11 +15,12 @@ pub fn save(folder: Path, description: Description, plans: [GroupPlan]) -> Pack 
     allow_empty_target: true,
   }
 
-  var saved = Pack(description)
+  var saved = Pack(description, [])
   file_trees.save_tree_with(folder, options, tree => {
     tree.add_folder("in")
     saved = pack.generate(description, plans, file => write(edit tree, file))
     write(edit tree, manifest.file(saved))
+    write(edit tree, extremes_table.file(saved))
   })
 
   saved

@@ -2,6 +2,7 @@
 // one input has to be in memory at a time.
 import sha256
 import ./description { Description }
+import ./extremes { Extreme }
 import ./layout { Input }
 import ./plan { GroupPlan }
 
@@ -9,16 +10,23 @@ pub data Test {
   number: Int,
   file: Text,
   numbers: List<Int>,
-  groups: List<Int>,
+  groups: List<Int>,    // Positions in the description's groups.
+  extremes: List<Int>,  // Positions in the pack's extremes.
   origins: List<Text>,  // Every recipe that gave this input.
 }
 
 pub data File { name: Text, text: Text }
 
 // The tests are in order, and each one's key is the SHA-256 of its file.
-pub type Pack { pub readonly description: Description, pub readonly tests: Map<[u8; 32], Test> }
+pub type Pack {
+  pub readonly description: Description,
+  pub readonly extremes: List<Extreme>,
+  pub readonly tests: Map<[u8; 32], Test>,
+}
 
-pub fn Pack.new(take description: Description) -> Pack { Pack { description, tests: Map() } }
+pub fn Pack.new(take description: Description, take extremes: List<Extreme>) -> Pack {
+  Pack { description, extremes, tests: Map() }
+}
 
 spec fn Pack.has_file(self, text: Str) -> Bool { @tests.has(sha256.sha256(text)) }
 
@@ -48,8 +56,27 @@ pub fn Pack.add(edit self, origin: Str, input: Input) -> File? {
   number = @tests.size + 1
   file = "in/{@description.task}{number.zero_pad(3)}.in"
   groups = @description.groups_of(input)
-  @tests[digest] = Test { number, file, numbers: input.numbers, groups, origins: [origin] }
+  exercised = @extremes_of(input, groups)
+  @tests[digest] = Test {
+    number,
+    file,
+    numbers: input.numbers,
+    groups,
+    extremes: exercised,
+    origins: [origin],
+  }
+
   File { name: file, text }
+}
+
+// A test exercises an extreme only for a group that it's in.
+fn Pack.extremes_of(self, input: Input, groups: [Int]) -> List<Int> {
+  var found = List<Int>()
+  for at, extreme in @extremes {
+    if groups.has(extreme.group) and extreme.target.is_reached_by(input) { found.push(at) }
+  }
+
+  found
 }
 
 pub fn Pack.tests_in(self, group: Int) -> List<Test> {
@@ -62,7 +89,7 @@ pub fn Pack.tests_in(self, group: Int) -> List<Test> {
 
 // Builds every planned test, and passes each new file to `write`.
 pub fn generate<E>(description: Description, plans: [GroupPlan], write: fn(File) fails E) -> Pack {
-  var pack = Pack(description)
+  var pack = Pack(description, extremes.list(plans))
   for plan in plans {
     for recipe in plan.recipes(description.seed) {
       if pack.add(recipe.origin, recipe.build(description.layout)) is some(file) { write(file) }
