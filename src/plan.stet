@@ -62,18 +62,36 @@ fn plan_group(description: Description, group: Group) -> GroupPlan {
 pub fn GroupPlan.recipes(self, seed: Int) -> List<Recipe> {
   var recipes: List<Recipe> = [@recipe(seed, "smallest", @scope, @scope.smallest, :lowest)]
   for planned in @cases {
+    name = "case {planned.case.name}"
     for count in 1..=planned.case.count {
-      var recipe = @recipe(seed, "case {planned.case.name}, random {count}", planned.scope, [])
-      recipe.numbers = planned.scope.random_numbers(edit recipe.rng)
-      recipes.push(recipe)
+      recipes.push(@random_recipe(seed, "{name}, random {count}", planned.scope))
     }
 
-    recipes.push(
-      @recipe(seed, "case {planned.case.name}, largest", planned.scope, planned.scope.largest)
-    )
+    if planned.scope.has_sizes_and_parameters() {
+      recipes.push(@random_recipe(seed, "{name}, full size", planned.scope, is_full_size: true))
+    }
+
+    recipes.push(@recipe(seed, "{name}, largest", planned.scope, planned.scope.largest))
+  }
+
+  // The largest test may well be an easy one, since it has k = n, or both ends of a route at n.
+  if @scope.has_sizes_and_parameters() {
+    recipes.push(@random_recipe(seed, "full size", @scope, is_full_size: true))
   }
 
   recipes + @largest_recipes(seed)
+}
+
+fn GroupPlan.random_recipe(
+  self,
+  seed: Int,
+  purpose: Str,
+  scope: Scope,
+  is_full_size: Bool = false,
+) -> Recipe {
+  var recipe = @recipe(seed, purpose, scope, [])
+  recipe.numbers = scope.random_numbers(edit recipe.rng, is_full_size)
+  recipe
 }
 
 fn GroupPlan.largest_recipes(self, seed: Int) -> List<Recipe> {

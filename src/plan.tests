@@ -42,6 +42,15 @@ test "a group gets its cases and its corners" {
   ]
 }
 
+test "a parameter gets random values at full size" {
+  text = "task t\ninput\n line n k\n tree t vertices n\n"
+    + "group 1 points 1\n 1 <= k <= n <= 10^6\ncase c count 0"
+  recipes = plan_groups(parser.parse(text))[0].recipes(0)
+  between = recipes.filter(recipe => 1 < recipe.numbers[1] < 1_000_000)
+  expect between.map(recipe => "{recipe.origin} {recipe.numbers[0]}")
+    == ["group 1: case c, full size 1000000", "group 1: full size 1000000"]
+}
+
 test "a case skips the groups that rule it out, and those that it doesn't name" {
   found = plans("case star\n g is star\ncase any groups 1")
   expect found.map(plan => plan.cases.map(planned => planned.case.name)) == [["any"], ["star"]]

@@ -78,9 +78,16 @@ pub fn Scope.largest_with_least(self, number: Size) -> List<Int> {
   space.lowest.map(value => Int(value))
 }
 
-// Sizes are drawn first, so that a number such as k <= n doesn't skew them.
-pub fn Scope.random_numbers(self, edit rng: Rng) -> List<Int> {
+// Returns whether the input has both sizes and parameters, which are its other numbers.
+pub fn Scope.has_sizes_and_parameters(self) -> Bool { 0 < @sizes.size < @largest.size }
+
+// Sizes are chosen first, so that a parameter such as k <= n doesn't skew them.
+pub fn Scope.random_numbers(self, edit rng: Rng, is_full_size: Bool = false) -> List<Int> {
   var order = copy @sizes, space = copy @space
+  if is_full_size {
+    for size in @sizes { space.maximize(size) }
+  }
+
   for number in 0..@largest.size { order.push_unique(number) }
   for number in order {
     floor = draws.between(edit rng, Int(space.lowest[number]), Int(space.highest(number)))
