@@ -3,7 +3,7 @@ import unicode
 import ./extremes { Target }
 import ./pack { File, Pack }
 
-pub const file_name = "extremes.txt"
+const file_name = "extremes.txt"
 
 pub fn file(pack: Pack) -> File {
   var rows: List<List<Text>> = [["group", "extreme", "value", "tests"]]

@@ -2,7 +2,7 @@
 import json { Json }
 import ./pack { File, Pack }
 
-pub const file_name = "manifest.json"
+const file_name = "manifest.json"
 
 pub data Manifest { task: Text, seed: Int, groups: List<GroupEntry>, tests: List<TestEntry> }
 pub data GroupEntry { name: Text, points: Int, tests: List<Text> }
