@@ -15,3 +15,17 @@
 5. Every group has tests at its limits, and the table lists only extremes that a test really reaches.
 6. The same description and seed always give the same pack.
 7. I get a whole pack or none, and no file of mine is lost.
+
+## Other rules
+- Numbers are signed 64-bit integers. In each group, every number and sequence needs a lower and an
+  upper limit, stated or implied. A size above 2^30, the graph library's limit, is refused, and one
+  input has to fit in memory.
+- A graph has at least one vertex. A sequence may be empty, unless a limit forbids it, and then it
+  meets every limit on its items.
+- An extreme is what all of a group's limits allow together. With `n <= 100` and `m <= 10^6`, a simple
+  graph's largest m is 4950, and that's not an error.
+- A graph that isn't `simple` may have repeated edges, and loops too unless a shape rules them out.
+- Vertex 1 is shuffled like any other, so it's not an end of a path or the root of a binary tree.
+- Adding a case or a group leaves the contents of the other tests alone, but may renumber them.
+- The seed is 0 unless one is given. Points needn't add up to 100.
+- Files count as the same if their SHA-256 is.
