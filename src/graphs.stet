@@ -49,15 +49,46 @@ spec fn Graph.is_in_one_piece(self) -> Bool {
   }
 }
 
+spec fn Graph.forms_tree(self) -> Bool { @edges.size == @vertices - 1 and @is_in_one_piece() }
+
+// A loop counts twice.
+spec fn degree_of(vertex: Int, edges: [Edge]) -> Int {
+  edges.count(edge => edge.from == vertex) + edges.count(edge => edge.to == vertex)
+}
+
+// The edges that are left when every leaf is plucked.
+spec fn inner_edges(edges: [Edge]) -> [Edge] {
+  edges.filter(edge => degree_of(edge.from, edges) > 1 and degree_of(edge.to, edges) > 1)
+}
+
 pub fn Graph.has_shape(self, shape: Shape) -> Bool {
-  claim if shape is :simple { result == @has_no_loop_or_repeat() }
-  claim if shape is :connected { result == @is_in_one_piece() }
-  claim if shape is :tree {
-    result == (@edges.size == @vertices - 1 and @is_in_one_piece())
+  claim if shape is :loopless {
+    result == every edge in @edges { edge.from != edge.to }
   }
 
-  claim if result and shape is :path | :star | :caterpillar | :binary {
-    @edges.size == @vertices - 1 and @is_in_one_piece()
+  claim if shape is :simple { result == @has_no_loop_or_repeat() }
+  claim if shape is :connected { result == @is_in_one_piece() }
+  claim if shape is :cycle {
+    result
+      == (@vertices >= 3
+        and @is_in_one_piece()
+        and every vertex in 0..@vertices { degree_of(vertex, @edges) == 2 })
+  }
+
+  claim if shape is :tree { result == @forms_tree() }
+  claim if shape is :path {
+    result == (@forms_tree() and every vertex in 0..@vertices { degree_of(vertex, @edges) <= 2 })
+  }
+
+  claim if result and shape is :star { @forms_tree() }
+  claim if shape is :caterpillar {
+    result
+      == (@forms_tree()
+        and every vertex in 0..@vertices { degree_of(vertex, inner_edges(@edges)) <= 2 })
+  }
+
+  claim if shape is :binary {
+    result == (@forms_tree() and every vertex in 0..@vertices { degree_of(vertex, @edges) <= 3 })
   }
 
   match shape {
@@ -118,8 +149,13 @@ fn Graph.has_no_directed_cycle(self) -> Bool {
 }
 
 fn Graph.degrees(self) -> List<Int> {
+  claim result.size == @vertices
+  claim every vertex in 0..@vertices { result[vertex] == degree_of(vertex, @edges) }
+
   var degrees = List.filled(@vertices, 0)
-  for edge in @edges {
+  for at, edge in @edges {
+    invariant every vertex in 0..@vertices { degrees[vertex] == degree_of(vertex, @edges[..at]) }
+
     degrees[edge.from] += 1
     degrees[edge.to] += 1
   }
@@ -129,6 +165,8 @@ fn Graph.degrees(self) -> List<Int> {
 
 // Drops the edges that lead to leaves, and keeps every vertex.
 fn Graph.without_leaves(self) -> Graph {
+  claim result.vertices == @vertices and result.edges == inner_edges(@edges)
+
   degrees = @degrees()
   edges = @edges.filter(edge => degrees[edge.from] > 1 and degrees[edge.to] > 1)
   Graph { vertices: @vertices, edges }

@@ -28,3 +28,71 @@ test "only a dag depends on direction" {
   expect shapes(3, "01 12 20") == "loopless simple connected complete cycle"
   expect shapes(3, "01 12 02") == "loopless simple connected complete cycle dag"
 }
+
+// Lists every walk along the arrows that visits no vertex twice.
+fn routes(vertices: Count, arrows: [Edge]) -> List<List<Size>> {
+  var found = List<List<Size>>(), at = 0
+  for vertex in 0..vertices { found.push([vertex]) }
+  while at < found.size {
+    route = copy found[at]
+    for arrow in arrows {
+      if route.last() == arrow.from and not route.has(arrow.to) { found.push(route + [arrow.to]) }
+    }
+
+    at += 1
+  }
+
+  found
+}
+
+fn can_close(route: [Size], arrows: [Edge]) -> Bool {
+  arrows.has(Edge { from: route[route.size - 1], to: route[0] })
+}
+
+// The claims define most shapes by counting the edges at each vertex. This walks the graph instead.
+fn check_by_walking(graph: Graph) {
+  edges = graph.edges
+  both_ways = edges + edges.map(edge => Edge { from: edge.to, to: edge.from })
+  walks = routes(graph.vertices, both_ways)
+  tours = walks.filter(walk => walk.size == graph.vertices)
+  is_connected = Set.of(walks.filter(walk => walk[0] == 0).join([])).size == graph.vertices
+  is_tree = is_connected and edges.size == graph.vertices - 1
+  is_ring = graph.vertices == edges.size >= 3 and tours.any(tour => can_close(tour, both_ways))
+  has_spine = walks.any(walk => edges.all(edge => walk.has(edge.from) or walk.has(edge.to)))
+
+  expect graph.has_shape(:connected) == is_connected
+  expect graph.has_shape(:path) == (is_tree and not tours.is_empty())
+  expect graph.has_shape(:cycle) == is_ring
+  expect graph.has_shape(:caterpillar) == (is_tree and has_spine)
+  expect graph.has_shape(:dag)
+    == routes(graph.vertices, edges).all(walk => not can_close(walk, edges))
+}
+
+fn check_with_more_edges(graph: Graph, first_code: Int, room: Int) {
+  check_by_walking(graph)
+  if room == 0 { return }
+
+  for code in first_code..graph.vertices * graph.vertices {
+    edge = Edge { from: code / graph.vertices, to: code % graph.vertices }
+    check_with_more_edges(Graph { ..graph, edges: graph.edges + [edge] }, code, room - 1)
+  }
+}
+
+test "walking agrees on every graph of up to 4 vertices and 4 edges" {
+  check_with_more_edges(Graph { vertices: each(1..=4), edges: [] }, 0, room: 4)
+}
+
+fn check_with_more_leaves(tree: Graph, room: Int) {
+  check_by_walking(tree)
+  if room == 0 { return }
+
+  for parent in 0..tree.vertices {
+    edges = tree.edges + [Edge { from: parent, to: tree.vertices }]
+    check_with_more_leaves(Graph { vertices: tree.vertices + 1, edges }, room - 1)
+  }
+}
+
+// The smallest tree that isn't a caterpillar has 7.
+test "walking agrees on every tree of up to 7 vertices" {
+  check_with_more_leaves(Graph { vertices: 1, edges: [] }, room: 6)
+}
