@@ -1,6 +1,8 @@
 // Graphs, the shapes that one can be promised to have, and the test for each.
 import graph as algorithms
 
+part proofs/graphs
+
 // This is the most vertices or edges that the graph library can hold.
 pub const max_size = 1 << 30
 
@@ -56,6 +58,10 @@ spec fn degree_of(vertex: Int, edges: [Edge]) -> Int {
   edges.count(edge => edge.from == vertex) + edges.count(edge => edge.to == vertex)
 }
 
+spec fn touches_all(vertex: Int, edges: [Edge]) -> Bool {
+  every edge in edges { edge.from == vertex or edge.to == vertex }
+}
+
 // The edges that are left when every leaf is plucked.
 spec fn inner_edges(edges: [Edge]) -> [Edge] {
   edges.filter(edge => degree_of(edge.from, edges) > 1 and degree_of(edge.to, edges) > 1)
@@ -80,7 +86,10 @@ pub fn Graph.has_shape(self, shape: Shape) -> Bool {
     result == (@forms_tree() and every vertex in 0..@vertices { degree_of(vertex, @edges) <= 2 })
   }
 
-  claim if result and shape is :star { @forms_tree() }
+  claim if shape is :star {
+    result == (@forms_tree() and any center in 0..@vertices { touches_all(center, @edges) })
+  }
+
   claim if shape is :caterpillar {
     result
       == (@forms_tree()
@@ -100,9 +109,34 @@ pub fn Graph.has_shape(self, shape: Shape) -> Bool {
     :dag => @has_no_directed_cycle()
     :tree => @is_tree()
     :path => @is_tree() and @degrees().all(degree => degree <= 2)
-    :star => @is_tree() and @degrees().has(@vertices - 1)
+    :star => @is_star()
     :caterpillar => @is_tree() and @without_leaves().degrees().all(degree => degree <= 2)
     :binary => @is_tree() and @degrees().all(degree => degree <= 3)
+  }
+}
+
+spec fn Graph.without_edge(self, at: Int) -> Graph {
+  require 0 <= at < @edges.size
+
+  Graph { vertices: @vertices, edges: @edges.without(at) }
+}
+
+// A solution that searches a tree never comes back to a vertex. There's no loop or repeated edge,
+// and no way around any edge.
+pub proof fn a_tree_has_no_cycle(graph: Graph) {
+  claim if graph.forms_tree() {
+    graph.has_no_loop_or_repeat()
+      and every at in 0..graph.edges.size { not graph.without_edge(at).is_in_one_piece() }
+  }
+
+  if graph.forms_tree() {
+    prove every at in 0..graph.edges.size {
+      not graph.without_edge(at).is_in_one_piece()
+        and graph.edges[at].from != graph.edges[at].to
+        and every earlier in 0..at { graph.edges[earlier].ends() != graph.edges[at].ends() }
+    } by {
+      a_tree_needs_this_edge(graph, at)
+    }
   }
 }
 
@@ -140,6 +174,21 @@ fn Graph.is_connected(self) -> Bool {
 }
 
 fn Graph.is_tree(self) -> Bool { @edges.size == @vertices - 1 and @is_connected() }
+
+fn Graph.is_star(self) -> Bool {
+  claim result == (@forms_tree() and any center in 0..@vertices { touches_all(center, @edges) })
+
+  proof a_tree_has_no_cycle(self)
+  prove every vertex in 0..@vertices {
+    if @forms_tree() {
+      touches_all(vertex, @edges) == (degree_of(vertex, @edges) == @edges.size)
+    }
+  } by {
+    degree_counts_edges(vertex, @edges)
+  }
+
+  @is_tree() and @degrees().has(@vertices - 1)
+}
 
 fn Graph.has_no_directed_cycle(self) -> Bool {
   arrows = @edges.map(edge => (Int(edge.from), Int(edge.to)))

@@ -1,0 +1,103 @@
+// The graph theory behind the claims in graphs.stet.
+part of graphs
+
+// Names a vertex's piece by one of its members. Each edge merges the pieces at its two ends.
+spec fn leader_of(vertex: Int, edges: [Edge]) -> Int {
+  last = edges.last() else return vertex
+  earlier = edges[..edges.size - 1]
+  leader = leader_of(vertex, earlier)
+  if leader == leader_of(last.from, earlier) { leader_of(last.to, earlier) } else { leader }
+}
+
+proof fn neighbors_share_a_leader(edges: [Edge]) {
+  claim every edge in edges { leader_of(edge.from, edges) == leader_of(edge.to, edges) }
+
+  if edges.size > 0 { neighbors_share_a_leader(edges[..edges.size - 1]) }
+}
+
+proof fn a_leader_leads_itself(vertex: Int, edges: [Edge]) {
+  claim leader_of(leader_of(vertex, edges), edges) == leader_of(vertex, edges)
+
+  if edges.last() is some(last) {
+    a_leader_leads_itself(vertex, edges[..edges.size - 1])
+    a_leader_leads_itself(last.to, edges[..edges.size - 1])
+  }
+}
+
+proof fn an_edge_deposes_one_leader_at_most(vertices: Count, edges: [Edge]) {
+  claim range_list(0, vertices).count(vertex => leader_of(vertex, edges) == vertex)
+    >= vertices - edges.size
+
+  if edges.last() is some(last) {
+    earlier = edges[..edges.size - 1]
+    an_edge_deposes_one_leader_at_most(vertices, earlier)
+    a_leader_leads_itself(last.to, earlier)
+    deposed = leader_of(last.from, earlier)
+    if 0 <= deposed < vertices {
+      count_differs_at(
+        range_list(0, vertices),
+        deposed,
+        vertex => leader_of(vertex, edges) == vertex,
+        vertex => leader_of(vertex, earlier) == vertex,
+      )
+    } else {
+      count_same(
+        range_list(0, vertices),
+        vertex => leader_of(vertex, edges) == vertex,
+        vertex => leader_of(vertex, earlier) == vertex,
+      )
+    }
+  }
+}
+
+proof fn one_piece_takes_enough_edges(graph: Graph) {
+  claim if graph.is_in_one_piece() { graph.edges.size >= graph.vertices - 1 }
+
+  if graph.is_in_one_piece() {
+    vertices = range_list(0, graph.vertices)
+    leader = leader_of(0, graph.edges)
+    neighbors_share_a_leader(graph.edges)
+    sides = vertices.map(vertex => leader_of(vertex, graph.edges) == leader)
+    prove none_cross(graph.edges, sides)
+    prove every vertex in 0..graph.vertices { sides[vertex] == sides[0] }
+    prove every vertex in 0..graph.vertices {
+      sides[vertex] and leader_of(vertex, graph.edges) == leader
+    }
+
+    an_edge_deposes_one_leader_at_most(graph.vertices, graph.edges)
+    if 0 <= leader < graph.vertices {
+      count_differs_at(
+        vertices,
+        leader,
+        vertex => leader_of(vertex, graph.edges) == vertex,
+        _ => false,
+      )
+    }
+  }
+}
+
+proof fn a_tree_needs_this_edge(tree: Graph, at: Int) {
+  require tree.forms_tree(), 0 <= at < tree.edges.size
+  claim not tree.without_edge(at).is_in_one_piece()
+  claim tree.edges[at].from != tree.edges[at].to
+  claim every earlier in 0..at { tree.edges[earlier].ends() != tree.edges[at].ends() }
+
+  rest = tree.without_edge(at)
+  one_piece_takes_enough_edges(rest)
+  edge = tree.edges[at]
+  prove every sides: [Bool] {
+    if none_cross(rest.edges, sides) and sides.get(edge.from) == sides.get(edge.to) {
+      none_cross(tree.edges, sides)
+    }
+  }
+
+  prove every earlier in 0..at { rest.edges[earlier] == tree.edges[earlier] }
+}
+
+proof fn degree_counts_edges(vertex: Int, edges: [Edge]) {
+  require every edge in edges { edge.from != edge.to }
+  claim degree_of(vertex, edges) <= edges.size
+  claim (degree_of(vertex, edges) == edges.size) == touches_all(vertex, edges)
+
+  if edges.size > 0 { degree_counts_edges(vertex, edges[..edges.size - 1]) }
+}
