@@ -38,6 +38,16 @@ spec fn Graph.has_no_loop_or_repeat(self) -> Bool {
   @edges.all(edge => edge.from != edge.to) and @edges.all_distinct(edge => edge.ends())
 }
 
+spec fn Graph.joins(self, low: Int, high: Int) -> Bool {
+  any edge in @edges { edge.ends() == (low, high) }
+}
+
+spec fn Graph.joins_every_pair(self) -> Bool {
+  every high in 0..@vertices {
+    every low in 0..high { @joins(low, high) }
+  }
+}
+
 spec fn none_cross(edges: [Edge], sides: [Bool]) -> Bool {
   every edge in edges { sides.get(edge.from) == sides.get(edge.to) }
 }
@@ -74,6 +84,7 @@ pub fn Graph.has_shape(self, shape: Shape) -> Bool {
 
   claim if shape is :simple { result == @has_no_loop_or_repeat() }
   claim if shape is :connected { result == @is_in_one_piece() }
+  claim if shape is :complete { result == (@has_no_loop_or_repeat() and @joins_every_pair()) }
   claim if shape is :cycle {
     result
       == (@vertices >= 3
@@ -104,7 +115,7 @@ pub fn Graph.has_shape(self, shape: Shape) -> Bool {
     :loopless => @is_loopless()
     :simple => @is_simple()
     :connected => @is_connected()
-    :complete => @edges.size == @vertices * (@vertices - 1) / 2 and @is_simple()
+    :complete => @is_complete()
     :cycle => @vertices >= 3 and @degrees().all(degree => degree == 2) and @is_connected()
     :dag => @has_no_directed_cycle()
     :tree => @is_tree()
@@ -146,6 +157,13 @@ fn Graph.is_simple(self) -> Bool {
   claim result == @has_no_loop_or_repeat()
 
   @is_loopless() and Set.of(@edges.map(edge => edge.ends())).size == @edges.size
+}
+
+fn Graph.is_complete(self) -> Bool {
+  claim result == (@has_no_loop_or_repeat() and @joins_every_pair())
+
+  proof counting_edges_finds_a_missing_pair(self)
+  @edges.size == @vertices * (@vertices - 1) / 2 and @is_simple()
 }
 
 fn Graph.is_connected(self) -> Bool {

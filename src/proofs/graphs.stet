@@ -101,3 +101,31 @@ proof fn degree_counts_edges(vertex: Int, edges: [Edge]) {
 
   if edges.size > 0 { degree_counts_edges(vertex, edges[..edges.size - 1]) }
 }
+
+spec fn all_pairs(vertices: Count) -> [(Int, Int)] {
+  claim 2 * result.size == vertices * (vertices - 1)
+  claim every pair in result { 0 <= pair.0 < pair.1 < vertices }
+  claim result.all_distinct(pair => pair)
+  claim every high in 0..vertices {
+    every low in 0..high { result.has((low, high)) }
+  }
+
+  if vertices == 0 { return [] }
+  all_pairs(vertices - 1) + range_list(0, vertices - 1).map(low => (low, vertices - 1))
+}
+
+proof fn counting_edges_finds_a_missing_pair(graph: Graph) {
+  claim if graph.has_no_loop_or_repeat() {
+    graph.joins_every_pair() == (graph.edges.size == graph.vertices * (graph.vertices - 1) / 2)
+  }
+
+  if graph.has_no_loop_or_repeat() {
+    pairs = all_pairs(graph.vertices)
+    pigeonhole(graph.edges, edge => edge.ends(), pairs)
+    if graph.joins_every_pair() {
+      joined = graph.edges.map(edge => edge.ends())
+      prove every pair in pairs { joined.has(pair) } by { prove graph.joins(pair.0, pair.1) }
+      pigeonhole(pairs, pair => pair, joined)
+    }
+  }
+}
