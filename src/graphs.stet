@@ -77,6 +77,16 @@ spec fn inner_edges(edges: [Edge]) -> [Edge] {
   edges.filter(edge => degree_of(edge.from, edges) > 1 and degree_of(edge.to, edges) > 1)
 }
 
+spec fn Graph.has_arrow(self, from: Int, to: Int) -> Bool {
+  any edge in @edges { edge.from == from and edge.to == to }
+}
+
+// An edge leads from each stop to the next, and from the last one back to the first.
+spec fn Graph.is_round_trip(self, stops: [u32]) -> Bool {
+  stops.size > 0
+    and every at in 0..stops.size { @has_arrow(stops[at], stops.get(at + 1) else stops[0]) }
+}
+
 pub fn Graph.has_shape(self, shape: Shape) -> Bool {
   claim if shape is :loopless {
     result == every edge in @edges { edge.from != edge.to }
@@ -90,6 +100,10 @@ pub fn Graph.has_shape(self, shape: Shape) -> Bool {
       == (@vertices >= 3
         and @is_in_one_piece()
         and every vertex in 0..@vertices { degree_of(vertex, @edges) == 2 })
+  }
+
+  claim if shape is :dag {
+    result == not any stops: [u32] { @is_round_trip(stops) }
   }
 
   claim if shape is :tree { result == @forms_tree() }
@@ -209,10 +223,45 @@ fn Graph.is_star(self) -> Bool {
 }
 
 fn Graph.has_no_directed_cycle(self) -> Bool {
+  claim result == not any stops: [u32] { @is_round_trip(stops) }
+
   arrows = @edges.map(edge => (Int(edge.from), Int(edge.to)))
   directed = algorithms.Graph.from_edges(@vertices, arrows) else panic("more than max_size edges")
-  _ = directed.reverse_toposort() catch algorithms.Cycle(_) { return false }
+  order = directed.reverse_toposort() catch algorithms.Cycle(cycle) {
+    // The library proves that its order is right, but claims nothing of its cycle.
+    if not @confirms_cycle(cycle.nodes) {
+      panic("the graph library found a cycle that isn't there")
+    }
+
+    return false
+  }
+
+  prove every edge in @edges { directed.has_edge(edge.from, u32(edge.to)) }
+  prove @points_back_in(order)
+  proof an_order_rules_out_round_trips(self, order)
   true
+}
+
+// Keeps a set of the cycle's steps and not of the edges, which may be far more.
+fn Graph.confirms_cycle(self, stops: [u32]) -> Bool {
+  claim result == @is_round_trip(stops)
+
+  steps =
+    List.filled_by(stops.size, at => Edge { from: stops[at], to: stops.get(at + 1) else stops[0] })
+  prove every at in 0..stops.size {
+    @edges.has(steps[at]) == @has_arrow(stops[at], stops.get(at + 1) else stops[0])
+  }
+
+  var missing = Set.of(steps)
+  for at, edge in @edges {
+    invariant every step: Edge {
+      missing.has(step) == (steps.has(step) and not @edges[..at].has(step))
+    }
+
+    _ = missing.swap_remove(edge)
+  }
+
+  not stops.is_empty() and missing.is_empty()
 }
 
 fn Graph.degrees(self) -> List<Int> {

@@ -96,3 +96,10 @@ fn check_with_more_leaves(tree: Graph, room: Int) {
 test "walking agrees on every tree of up to 7 vertices" {
   check_with_more_leaves(Graph { vertices: 1, edges: [] }, room: 6)
 }
+
+test "a cycle is confirmed only if it has every arrow" {
+  graph = Graph { vertices: 3, edges: [0, 1, 2].map(from => Edge { from, to: (from + 1) % 3 }) }
+  expect graph.confirms_cycle([1, 2, 0])
+  expect not graph.confirms_cycle([2, 1, 0]) and not graph.confirms_cycle([0, 1])
+  expect not graph.confirms_cycle([])
+}

@@ -129,3 +129,40 @@ proof fn counting_edges_finds_a_missing_pair(graph: Graph) {
     }
   }
 }
+
+// Each vertex of `order` comes after all that it points to.
+spec fn Graph.points_back_in(self, order: [u32]) -> Bool {
+  every at in 0..order.size {
+    every edge in @edges {
+      if edge.from == order[at] {
+        any earlier in 0..at { order[earlier] == edge.to }
+      }
+    }
+  }
+}
+
+proof fn no_stop_can_come_first(graph: Graph, stops: [u32], order: [u32], count: Int) {
+  require graph.is_round_trip(stops), graph.points_back_in(order), 0 <= count <= order.size
+  claim every at in 0..count { not stops.has(order[at]) }
+
+  if count > 0 {
+    no_stop_can_come_first(graph, stops, order, count - 1)
+    if stops.find(order[count - 1]) is some(at) {
+      next = stops.get(at + 1) else stops[0]
+      prove stops.has(next) and graph.has_arrow(stops[at], next)
+    }
+  }
+}
+
+proof fn an_order_rules_out_round_trips(graph: Graph, order: [u32]) {
+  require graph.points_back_in(order), every vertex in 0..graph.vertices { order.has(u32(vertex)) }
+  claim not any stops: [u32] { graph.is_round_trip(stops) }
+
+  prove every stops: [u32] { not graph.is_round_trip(stops) } by {
+    if graph.is_round_trip(stops) {
+      no_stop_can_come_first(graph, stops, order, order.size)
+      prove stops[0] < graph.vertices
+      prove order.has(u32(Int(stops[0])))
+    }
+  }
+}
