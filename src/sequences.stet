@@ -16,8 +16,12 @@ pub spec fn is_shaped(items: [Int], shape: Shape) -> Bool {
     :distinct => items.all_distinct(item => item)
     :permutation => items.all_distinct(item => item)
       and every item in items { 1 <= item <= items.size }
-    :nearly_sorted(most) => count_misplaced(items) <= most
+    :nearly_sorted(most) => count_differences(items, items.sorted()) <= most
   }
+}
+
+spec fn count_differences(items: [Int], others: [Int]) -> Int {
+  range_list(0, items.size).count(at => items.get(at) != others.get(at))
 }
 
 pub fn has_shape(items: [Int], shape: Shape) -> Bool {
@@ -45,8 +49,16 @@ fn has_no_repeats(items: [Int]) -> Bool { Set.of(items).size == items.size }
 
 // Counts the places where sorting would put a different value.
 fn count_misplaced(items: [Int]) -> Int {
+  claim result == count_differences(items, items.sorted())
+
+  // A sorted sequence has none, even with ties, and any other has some.
+  claim (result == 0) == is_shaped(items, :sorted)
+
   var count = 0
-  for at, item in items.sorted() {
+  in_order = items.sorted()
+  for at, item in in_order {
+    invariant count == range_list(0, at).count(done => items.get(done) != in_order.get(done))
+
     if items[at] != item { count += 1 }
   }
 
