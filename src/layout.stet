@@ -29,6 +29,8 @@ pub data Input {
 }
 
 pub fn Amount.value(self, numbers: [Int]) -> i128 {
+  claim result - @offset == if @number is some(number) { numbers[number] } else { 0 }
+
   if @number is some(number) { i128(numbers[number]) + @offset } else { @offset }
 }
 
@@ -51,6 +53,18 @@ pub fn Layout.sizes(self) -> List<(Text, Amount)> {
 
 // Returns whether each sequence and graph is as large as the input's own numbers say.
 pub fn Layout.fits(self, input: Input) -> Bool {
+  spec sequences_fit = every at, slot in @sequences {
+    input.sequences.get(at) is some(items) and items.size == slot.length.value(input.numbers)
+  }
+
+  spec graphs_fit = every at, slot in @graphs {
+    input.graphs.get(at) is some(graph)
+      and graph.vertices == slot.vertices.value(input.numbers)
+      and graph.edges.size == slot.edges.value(input.numbers)
+  }
+
+  claim result == (sequences_fit and graphs_fit)
+
   for at, slot in @sequences {
     if input.sequences[at].size != slot.length.value(input.numbers) { return false }
   }
