@@ -10,9 +10,10 @@ pub data Test {
   number: Int,
   file: Text,
   numbers: List<Int>,
-  groups: List<Int>,    // Positions in the description's groups.
-  extremes: List<Int>,  // Positions in the pack's extremes.
-  origins: List<Text>,  // Every recipe that gave this input.
+  groups: List<Int>,        // Positions in the description's groups.
+  extremes: List<Int>,      // Positions in the pack's extremes.
+  origins: List<Text>,      // Every recipe that gave this input.
+  input: ProofOnly<Input>,  // What its file holds. It takes no memory.
 }
 
 pub data File { name: Text, text: Text }
@@ -22,6 +23,34 @@ pub type Pack {
   pub readonly description: Description,
   pub readonly extremes: List<Extreme>,
   pub readonly tests: Map<[u8; 32], Test>,
+}
+  // The numbering has no gaps, and no two tests share a file name.
+  claim every at, test in @tests.values() {
+    test.number == at + 1 and test.file == numbered_file(@description.task, at + 1)
+  }
+  claim @tests.values().all_distinct(test => test.file)
+  // What a test says of itself is true of the input in its file.
+  claim every digest, test in @tests {
+    digest == sha256.sha256(@description.layout.render(test.input))
+  }
+  claim every test in @tests.values() {
+    test.numbers == test.input.numbers and test.groups == @description.groups_of(test.input)
+  }
+
+spec fn numbered_file(task: Str, number: Int) -> [u8] {
+  "in/".bytes + task.bytes + zero_padded(number, 3) + ".in".bytes
+}
+
+proof fn numbers_give_different_files(task: Str, one: Int, other: Int) {
+  require 0 <= one < other <= Int.max_value()
+  claim numbered_file(task, one) != numbered_file(task, other)
+
+  int_reads_back(one, 3)
+  int_reads_back(other, 3)
+  file = numbered_file(task, one)
+  prove file[3 + task.size..file.size - 3] == zero_padded(one, 3)
+  other_file = numbered_file(task, other)
+  prove other_file[3 + task.size..other_file.size - 3] == zero_padded(other, 3)
 }
 
 pub fn Pack.new(take description: Description, take extremes: List<Extreme>) -> Pack {
@@ -37,6 +66,12 @@ pub fn Pack.add(edit self, origin: Str, input: Input) -> File? {
   claim every digest, earlier in old @tests {
     @tests.get(digest) is some(kept) and kept.file == earlier.file and kept.groups == earlier.groups
   }
+
+  // Only a repeat is left out, and the pack gains no test but the one whose file is returned.
+  claim (result is none) == (old self).has_file(@description.layout.render(input))
+  claim @tests.keys()
+    == (old @tests).keys() + if result is some(file) { [sha256.sha256(file.text)] } else { [] }
+  claim identical(@description, old @description) and identical(@extremes, old @extremes)
 
   // A file is listed with the groups of the input that it holds.
   claim if result is some(file) {
@@ -55,6 +90,11 @@ pub fn Pack.add(edit self, origin: Str, input: Input) -> File? {
 
   number = @tests.size + 1
   file = "in/{@description.task}{number.zero_pad(3)}.in"
+  prove file == numbered_file(@description.task, number)
+  prove every at in 0..@tests.size { @tests.values()[at].file != file } by {
+    numbers_give_different_files(@description.task, at + 1, number)
+  }
+
   groups = @description.groups_of(input)
   exercised = @extremes_of(input, groups)
   @tests[digest] = Test {
@@ -64,6 +104,7 @@ pub fn Pack.add(edit self, origin: Str, input: Input) -> File? {
     groups,
     extremes: exercised,
     origins: [origin],
+    input: proof_only(input),
   }
 
   File { name: file, text }

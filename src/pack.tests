@@ -11,6 +11,12 @@ test "each different input is written once, and the numbering has no gaps" (valu
   for at, file in files { expect file.name == "in/abc{(at + 1).zero_pad(3)}.in" }
 }
 
+test "the numbering goes on past three digits" {
+  var pack = Pack(parser.parse(two_groups), [])
+  files = List.filled_by(1001, n => n).filter_map(n => pack.add("", Input { numbers: [n] }))
+  expect files[998..].map(file => file.name) == ["in/abc999.in", "in/abc1000.in", "in/abc1001.in"]
+}
+
 test "a test keeps all its origins, and joins all its groups" {
   var pack = Pack(parser.parse(two_groups), [])
   for (origin, n) in [("a", 6), ("b", 5), ("c", 6)] { _ = pack.add(origin, Input { numbers: [n] }) }
