@@ -8,6 +8,21 @@ import ./pack { File, Pack }
 import ./plan { GroupPlan }
 
 pub fn save(folder: Path, description: Description, plans: [GroupPlan]) -> Pack {
+  // The folder gets each test's input under that test's name, and this pack's two reports.
+  claim if succeeds {
+    every test in result.tests.values() {
+      any write(_, file) returned _ { file.name == test.file and result.lists(file) }
+    }
+  }
+
+  claim if succeeds {
+    any write(_, file) returned _ { file == manifest.file(result) }
+  }
+
+  claim if succeeds {
+    any write(_, file) returned _ { file == extremes_table.file(result) }
+  }
+
   options = system.TreeOptions {
     max_total_bytes: Size.largest(),
     max_entries: Size.largest(),
@@ -19,6 +34,7 @@ pub fn save(folder: Path, description: Description, plans: [GroupPlan]) -> Pack 
   file_trees.save_tree_with(folder, options, tree => {
     tree.add_folder("in")
     saved = pack.generate(description, plans, file => write(edit tree, file))
+
     write(edit tree, manifest.file(saved))
     write(edit tree, extremes_table.file(saved))
   })

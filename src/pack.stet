@@ -4,7 +4,7 @@ import sha256
 import ./description { Description }
 import ./extremes { Extreme }
 import ./layout { Input }
-import ./plan { GroupPlan }
+import ./plan { GroupPlan, Recipe }
 
 pub data Test {
   number: Int,
@@ -64,7 +64,10 @@ pub fn Pack.add(edit self, origin: Str, input: Input) -> File? {
   // No file is handed out twice: it was new, it's now known, and nothing is ever forgotten.
   claim if result is some(file) { not (old self).has_file(file.text) and @has_file(file.text) }
   claim every digest, earlier in old @tests {
-    @tests.get(digest) is some(kept) and kept.file == earlier.file and kept.groups == earlier.groups
+    @tests.get(digest) is some(kept)
+      and kept.file == earlier.file
+      and kept.groups == earlier.groups
+      and identical(kept.input, earlier.input)
   }
 
   // Only a repeat is left out, and the pack gains no test but the one whose file is returned.
@@ -78,6 +81,7 @@ pub fn Pack.add(edit self, origin: Str, input: Input) -> File? {
     file.text == @description.layout.render(input)
       and @tests.get(sha256.sha256(file.text)) is some(added)
       and added.file == file.name
+      and added.input == input
       and added.groups == @description.groups_of(input)
   }
 
@@ -128,14 +132,64 @@ pub fn Pack.tests_in(self, group: Int) -> List<Test> {
   @tests.values().filter(test => test.groups.has(group))
 }
 
+spec fn Pack.has_tests_for(self, recipes: [Recipe]) -> Bool {
+  every recipe in recipes {
+    @has_file(@description.layout.render(recipe.build(@description.layout)))
+  }
+}
+
+// The file has the name of one of the tests, and holds that test's input.
+pub spec fn Pack.lists(self, file: File) -> Bool {
+  @tests.get(sha256.sha256(file.text)) is some(test)
+    and test.file == file.name
+    and file.text == @description.layout.render(test.input)
+}
+
+// Each file that was handed over is a test's, and each test's file was handed over.
+spec fn Pack.matches_handed_files(self) -> Bool {
+  (every hand_over(file, _) returned _ { @lists(file) }) and every test in @tests.values() {
+    any hand_over(file, _) returned _ { file.name == test.file }
+  }
+}
+
 // Builds every planned test, and passes each new file to `write`.
 pub fn generate<E>(description: Description, plans: [GroupPlan], write: fn(File) fails E) -> Pack {
+  // No input is written twice, and no file is written over another.
+  claim before hand_over(file, _) {
+    every hand_over(earlier, _) returned _ {
+      earlier.text != file.text and earlier.name != file.name
+    }
+  }
+
+  // No planned test is lost, and the pack has just the tests that were written.
+  claim if succeeds {
+    every plan in plans { result.has_tests_for(plan.recipes(description.seed)) }
+  }
+
+  claim if succeeds { result.matches_handed_files() }
+  claim if succeeds {
+    identical(result.description, description) and result.extremes == extremes.list(plans)
+  }
+
   var pack = Pack(description, extremes.list(plans))
-  for plan in plans {
-    for recipe in plan.recipes(description.seed) {
-      if pack.add(recipe.origin, recipe.build(description.layout)) is some(file) { write(file) }
+  for group, plan in plans {
+    invariant pack.matches_handed_files()
+    invariant every done in plans[..group] { pack.has_tests_for(done.recipes(description.seed)) }
+
+    recipes = plan.recipes(description.seed)
+    for at, recipe in recipes {
+      invariant pack.matches_handed_files()
+      invariant every done in plans[..group] { pack.has_tests_for(done.recipes(description.seed)) }
+      invariant pack.has_tests_for(recipes[..at])
+
+      if pack.add(recipe.origin, recipe.build(description.layout)) is some(file) {
+        hand_over(file, write)
+      }
     }
   }
 
   pack
 }
+
+// Claims can name this function's calls, and not a parameter's, so call `write` only from here.
+fn hand_over<E>(file: File, write: fn(File) fails E) { write(file) }
