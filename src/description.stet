@@ -22,6 +22,10 @@ pub data Description {
   cases: List<Case> = [],
 }
 
+pub spec fn Description.has_distinct_group_names(self) -> Bool {
+  @groups.all_distinct(group => group.name)
+}
+
 // Returns the positions of the groups that the input belongs to.
 pub fn Description.groups_of(self, input: Input) -> List<Int> {
   // A test is in every group whose limits it meets, and in no other.

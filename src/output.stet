@@ -8,6 +8,8 @@ import ./pack { File, Pack }
 import ./plan { GroupPlan }
 
 pub fn save(folder: Path, description: Description, plans: [GroupPlan]) -> Pack {
+  proved require description.has_distinct_group_names()
+
   // The folder gets each test's input under that test's name, and this pack's two reports.
   claim if succeeds {
     every test in result.tests.values() {
@@ -34,7 +36,6 @@ pub fn save(folder: Path, description: Description, plans: [GroupPlan]) -> Pack 
   file_trees.save_tree_with(folder, options, tree => {
     tree.add_folder("in")
     saved = pack.generate(description, plans, file => write(edit tree, file))
-
     write(edit tree, manifest.file(saved))
     write(edit tree, extremes_table.file(saved))
   })

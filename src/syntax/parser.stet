@@ -12,8 +12,11 @@ pub data Mistake { message: Text }
 type Heading = task | seed | input | limits | group | case
 
 type Parser { description: Description = Description {}, headings: List<Heading> = [] }
+  claim @description.has_distinct_group_names()
 
 pub fn parse(text: Str) -> Description {
+  claim if succeeds { result.has_distinct_group_names() }
+
   var parser = Parser {}
   for at, line in text.trim_prefix("\u{feff}").lines() {
     parser.read_line(at + 1, line.cut('#').0) catch e {
