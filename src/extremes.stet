@@ -11,6 +11,15 @@ pub type Target =
 pub data Extreme { group: Size, name: Text, target: Target }
 
 pub fn list(plans: [GroupPlan]) -> List<Extreme> {
+  // Each row is under the group that it was worked out for, and none is left out.
+  claim every extreme in result {
+    extreme.group < plans.size and targets(plans[extreme.group]).has((extreme.name, extreme.target))
+  }
+
+  claim every group, plan in plans {
+    every (name, target) in targets(plan) { result.has(Extreme { group, name, target }) }
+  }
+
   var extremes = List<Extreme>()
   for group, plan in plans {
     for (name, target) in targets(plan) { extremes.push(Extreme { group, name, target }) }
@@ -20,6 +29,22 @@ pub fn list(plans: [GroupPlan]) -> List<Extreme> {
 }
 
 fn targets(plan: GroupPlan) -> List<(Text, Target)> {
+  // There's a row for both ends of each number, and one for each case, with that case's limits.
+  claim every number, name in plan.scope.demands.numbers {
+    plan.scope.smallest.get(number) is some(low)
+      and result.has(("min {name}", :number(number, low)))
+      and plan.scope.largest.get(number) is some(high)
+      and result.has(("max {name}", :number(number, high)))
+  }
+
+  claim if plan.scope.largest.size > 1 {
+    result.has(("all at max", :corner(plan.scope.largest, [])))
+  }
+
+  claim every planned in plan.cases {
+    result.has(("largest {planned.case.name}", :corner(planned.scope.largest, planned.case.limits)))
+  }
+
   scope = plan.scope
   var found = List<(Text, Target)>()
   for number, name in scope.demands.numbers {
@@ -44,6 +69,16 @@ fn targets(plan: GroupPlan) -> List<(Text, Target)> {
 }
 
 pub fn Target.is_reached_by(self, input: Input) -> Bool {
+  claim if self is :number(number, value) { result == (input.numbers.get(number) == value) }
+  claim if self is :item(sequence, value) {
+    result == any item in input.sequences[sequence] { item == value }
+  }
+
+  // The right size isn't enough: a large path is never listed as the largest star.
+  claim if self is :corner(numbers, limits) {
+    result == (input.numbers == numbers and meets_all(input, limits))
+  }
+
   match self {
     :number(number, value) => input.numbers[number] == value
     :item(sequence, value) => input.sequences[sequence].has(value)

@@ -36,6 +36,13 @@ pub type Pack {
   claim every test in @tests.values() {
     test.numbers == test.input.numbers and test.groups == @description.groups_of(test.input)
   }
+  claim every test in @tests.values() {
+    every at, extreme in @extremes {
+      if extreme.target.is_reached_by(test.input) returns is_reached {
+        test.extremes.has(at) == (test.groups.has(extreme.group) and is_reached)
+      }
+    }
+  }
 
 spec fn numbered_file(task: Str, number: Int) -> [u8] {
   "in/".bytes + task.bytes + zero_padded(number, 3) + ".in".bytes
@@ -116,6 +123,10 @@ pub fn Pack.add(edit self, origin: Str, input: Input) -> File? {
 
 // A test exercises an extreme only for a group that it's in.
 fn Pack.extremes_of(self, input: Input, groups: [Int]) -> List<Int> {
+  claim every at, extreme in @extremes {
+    result.has(at) == (groups.has(extreme.group) and extreme.target.is_reached_by(input))
+  }
+
   var found = List<Int>()
   for at, extreme in @extremes {
     if groups.has(extreme.group) and extreme.target.is_reached_by(input) { found.push(at) }
