@@ -21,8 +21,25 @@ pub data GroupPlan {
 // All that is needed to build one test.
 pub data Recipe { origin: Text, scope: Scope, numbers: List<Int>, values: Values, rng: Rng }
 
+// No limit of the task, the group or a case is dropped, and nor is a case that names the group.
+spec fn GroupPlan.follows(self, description: Description, group: Group) -> Bool {
+  @name == group.name
+    and @scope.limits == description.limits + group.limits
+    and @cases.all(planned => planned.scope.limits == @scope.limits + planned.case.limits)
+    and every case in description.cases {
+      if case.groups.has(group.name) {
+        any planned in @cases { planned.case == case }
+      }
+    }
+}
+
 // Returns a plan for each of the description's groups.
 pub fn plan_groups(description: Description) -> List<GroupPlan> {
+  claim if succeeds {
+    result.size == description.groups.size
+      and every at, group in description.groups { result[at].follows(description, group) }
+  }
+
   plans = description.groups.map(group => plan_group(description, group))
   for case in description.cases {
     if plans.all(plan => plan.skipped.has(case.name)) {
@@ -35,6 +52,8 @@ pub fn plan_groups(description: Description) -> List<GroupPlan> {
 }
 
 fn plan_group(description: Description, group: Group) -> GroupPlan {
+  claim if succeeds { result.follows(description, group) }
+
   group_scope = Scope(description.layout, description.limits + group.limits) catch problem {
     fail Refusal { message: "group {group.name}: {problem.message()}" }
   }
@@ -59,7 +78,17 @@ fn plan_group(description: Description, group: Group) -> GroupPlan {
   plan
 }
 
+spec fn has_recipe(recipes: [Recipe], scope: Scope, numbers: [Int]) -> Bool {
+  any recipe in recipes {
+    recipe.scope.limits == scope.limits and recipe.numbers == numbers
+  }
+}
+
 pub fn GroupPlan.recipes(self, seed: Int) -> List<Recipe> {
+  // A group gets its smallest and its largest test, and each of its cases gets its largest.
+  claim has_recipe(result, @scope, @scope.smallest) and has_recipe(result, @scope, @scope.largest)
+  claim every planned in @cases { has_recipe(result, planned.scope, planned.scope.largest) }
+
   var recipes: List<Recipe> = [@recipe(seed, "smallest", @scope, @scope.smallest, :lowest)]
   for planned in @cases {
     name = "case {planned.case.name}"
@@ -95,6 +124,8 @@ fn GroupPlan.random_recipe(
 }
 
 fn GroupPlan.largest_recipes(self, seed: Int) -> List<Recipe> {
+  claim has_recipe(result, @scope, @scope.largest)
+
   largest = @scope.largest
   var recipes: List<Recipe> = [@recipe(seed, "largest", @scope, largest)]
   if not @scope.demands.sequences.is_empty() {
@@ -130,6 +161,7 @@ fn GroupPlan.recipe(
 // The builders aren't trusted: what they make is judged like any other input.
 pub fn Recipe.build(self, layout: Layout) -> Input {
   claim layout.fits(result) and meets_all(result, @scope.limits)
+  claim result.numbers == @numbers
 
   var rng = copy @rng
   input = @scope.demands.build(edit rng, @numbers, @values)

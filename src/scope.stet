@@ -20,6 +20,8 @@ pub type Scope {
 }
 
 pub fn Scope.new(layout: Layout, limits: [Limit]) -> Scope {
+  claim if succeeds { result.limits == limits }
+
   demands = Demands(layout, limits)
   space = demands.solve() else fail Problem.conflict(narrow_conflict(layout, limits))
 
