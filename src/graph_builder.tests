@@ -39,3 +39,60 @@ test "all 16 trees on four vertices are about equally likely" {
 
   expect counts.size == 16 and counts.all((_, count) => 150 <= count <= 250)
 }
+
+// Over many seeds, each outcome should come up 100 times, give or take four standard deviations.
+fn is_uniform<K: Key + Copy + Owned>(outcomes: Int, outcome_of: fn(Int) -> K) -> Bool {
+  var counts = Map<K, Int>()
+  for seed in 0..100 * outcomes { counts.increment(outcome_of(seed)) }
+  counts.size == outcomes and counts.all((_, count) => 60 <= count <= 140)
+}
+
+// Allows four standard deviations of a fair coin.
+fn is_about_half(count: Int, total: Int) -> Bool { (2 * count - total).pow(2) <= 16 * total }
+
+test "every way to write a star is about equally likely" {
+  // There are 4 centers, 6 orders of the leaves, and 8 ways to turn the edges.
+  expect is_uniform(4 * 6 * 8, seed => built(seed, 4, 3, [:star]).edges)
+}
+
+test "a tree's leaves don't show in its labels, its order or its directions" {
+  edges = built(each(1..=3), 1023, 1022, [each(:binary, :caterpillar, :tree)]).edges
+  var degrees = Map<Size, Int>()
+  for end in edges.flat_map(edge => [edge.from, edge.to]) { degrees.increment(end) }
+  leaves = degrees.keys().filter(vertex => degrees[vertex] == 1)
+
+  // As built, leaves have high labels, and are the second ends of the last edges.
+  early = edges[..511].count(edge => degrees[edge.from] == 1 or degrees[edge.to] == 1)
+  expect is_about_half(leaves.count(leaf => leaf < 511), leaves.size)
+  expect is_about_half(early, leaves.size)
+  expect is_about_half(edges.count(edge => degrees[edge.from] == 1), leaves.size)
+}
+
+test "any vertex is as likely to be the root of a binary tree" {
+  expect is_uniform(7, seed => {
+    ends = built(seed, 7, 6, [:binary]).edges.flat_map(edge => [edge.from, edge.to])
+    ends.filter(vertex => ends.count(end => end == vertex) == 2)
+  })
+}
+
+test "every topological order of a dag is about equally likely" {
+  // A complete dag has just one order, which its set of arrows gives.
+  expect is_uniform(24, seed => {
+    built(seed, 4, 6, [:complete, :dag]).edges.map(edge => (edge.from, edge.to)).sorted()
+  })
+}
+
+test "a dag's arrows lead to lower labels as often as to higher ones" {
+  edges = built(1, 1000, 999, [:dag, each(:path, :binary, :connected, :simple, :loopless)]).edges
+  expect is_about_half(edges.count(edge => edge.from < edge.to), edges.size)
+}
+
+test "a dag's edges aren't listed in topological order" {
+  // There are 24 orders of the vertices along the path, and 6 of its edges.
+  expect is_uniform(24 * 6, seed => built(seed, 4, 3, [:path, :dag]).edges)
+}
+
+test "a connected graph's first edges aren't its spanning tree" {
+  graph = built(1, 100, each(300, 4000), [:connected, each(:simple, :loopless, :dag)])
+  expect not Graph { ..graph, edges: graph.edges[..99] }.has_shape(:connected)
+}
