@@ -1,13 +1,15 @@
 #!/usr/bin/env python3
 """Builds the example packs, and judges the files as a contest's own validator would.
 
-The validators are written from the examples' text, and share nothing with the program. Each returns
-the groups that an input belongs to, and the values that it has under each name.
+The validators, and the largest sizes below, are written from the examples' text, and share nothing
+with the program.
 """
-import json
+import gc
 import os
 import subprocess
 from pathlib import Path
+
+from judge import Facts, check_pack
 
 EXAMPLES = Path(__file__).resolve().parent.parent / "examples"
 
@@ -29,9 +31,19 @@ def roads(rows):
     assert len(seen) == n
 
     lengths = {length for _, _, length in edges}
-    is_path = m == n - 1 and max(map(len, neighbors.values())) <= 2
-    groups = {"1": n <= 100, "2": is_path, "3": lengths == {1}, "4": True}
-    return groups, {"n": [n], "m": [m], "s": [s], "length": lengths}
+    degrees = [len(others) for others in neighbors.values()]
+    is_path = m == n - 1 and max(degrees) <= 2
+    return Facts(
+        groups={"1": n <= 100, "2": is_path, "3": lengths == {1}, "4": True},
+        cases={
+            "random": True,
+            "long-path": is_path,
+            "star": m == n - 1 == max(degrees) and n >= 10,
+            "clique": min(degrees) == n - 1,
+        },
+        numbers={"n": n, "m": m, "s": s},
+        sequences={"length": lengths},
+    )
 
 
 def sorting(rows):
@@ -40,45 +52,52 @@ def sorting(rows):
     assert 1 <= min(h) and max(h) <= 10**18
     assert all(1 <= place <= n and 1 <= height <= 10**18 for place, height in updates)
 
-    is_permutation = sorted(h) == list(range(1, n + 1))
-    groups = {"1": n <= 1000 and q <= 1000, "2": is_permutation and q == 0, "3": True}
-    places, heights = [row[0] for row in updates], [row[1] for row in updates]
-    return groups, {"n": [n], "q": [q], "h": h, "place": places, "height": heights}
+    in_order = sorted(h)
+    is_permutation = in_order == list(range(1, n + 1))
+    is_distinct = len(set(h)) == n
+    return Facts(
+        groups={"1": n <= 1000 and q <= 1000, "2": is_permutation and q == 0, "3": True},
+        cases={
+            "almost": is_distinct and sum(a != b for a, b in zip(h, in_order)) <= 10,
+            "falling": is_distinct and h == in_order[::-1],
+            "few-values": max(h) <= 3,
+        },
+        numbers={"n": n, "q": q},
+        sequences={
+            "h": h,
+            "place": [place for place, _ in updates],
+            "height": [height for _, height in updates],
+        },
+    )
 
 
-def expand(ranges):
-    ends = [part.rstrip(",").split("-") for part in ranges]
-    return [number for end in ends for number in range(int(end[0]), int(end[-1]) + 1)]
-
-
-def check(validator):
+def check(validator, points, corners):
+    """Each corner gives some groups, a value, and all their extremes that have that value."""
     folder = Path(validator.__name__)
     subprocess.run([os.environ["PROGRAM"], EXAMPLES / f"{folder}.pack", folder], check=True)
-    manifest = json.loads((folder / "manifest.json").read_text())
-    files = [test["file"] for test in manifest["tests"]]
-    assert files == sorted(f"in/{name}" for name in os.listdir(folder / "in"))
-
-    texts, members, reach = set(), {}, {}
-    for number, test in enumerate(manifest["tests"], 1):
-        text = (folder / test["file"]).read_bytes()
-        assert text not in texts and text.endswith(b"\n")
-        texts.add(text)
-        groups, values = validator([list(map(int, line.split(b" "))) for line in text.splitlines()])
-        assert test["groups"] == [name for name, is_met in groups.items() if is_met], test
-        for name in test["groups"]:
-            members.setdefault(name, []).append(number)
-        reach[number] = {name: (min(items), max(items)) for name, items in values.items() if items}
-
-    for group in manifest["groups"]:
-        assert group["tests"] == [files[number - 1] for number in members[group["name"]]]
-
-    for row in (folder / "extremes.txt").read_text().splitlines()[1:]:
-        group, end, name, value, *tests = row.split()
-        if end in ("min", "max"):
-            ends = {number: reach[number].get(name, ()) for number in members[group]}
-            assert int(value) == (min if end == "min" else max)(sum(ends.values(), ())), row
-            assert expand(tests) == [number for number in ends if int(value) in ends[number]], row
+    manifest, table = check_pack(folder, validator)
+    assert [group["points"] for group in manifest["groups"]] == points
+    assert {row: value for row, value in table.items() if "=" in value} == {
+        (group, extreme): value
+        for groups, value, extremes in corners
+        for group in groups.split()
+        for extreme in extremes
+    }, table
 
 
-check(roads)
-check(sorting)
+gc.disable()  # The rows hold no cycles, and searching them for some doubles the time.
+check(roads, [20, 15, 25, 40], [
+    ("1", "n=100 m=4950 s=100", ["all at max", "largest random", "largest clique"]),
+    ("1", "n=100 m=99 s=100", ["largest long-path", "largest star"]),
+    ("2", "n=100000 m=99999 s=100000", ["all at max", "largest random", "largest long-path"]),
+    ("3 4", "n=100000 m=200000 s=100000", ["all at max", "largest random"]),
+    ("3 4", "n=100000 m=99999 s=100000", ["largest long-path", "largest star"]),
+    ("4", "n=632 m=199396 s=632", ["largest clique"]),
+])
+check(sorting, [20, 30, 50], [
+    ("1", "n=1000 q=1000",
+     ["all at max", "largest almost", "largest falling", "largest few-values"]),
+    ("2", "n=200000 q=0", ["all at max", "largest almost", "largest falling"]),
+    ("3", "n=200000 q=100000",
+     ["all at max", "largest almost", "largest falling", "largest few-values"]),
+])

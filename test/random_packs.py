@@ -1,0 +1,106 @@
+#!/usr/bin/env python3
+"""Builds packs from random descriptions, and judges them by a model that shares no code with the
+program. For a longer search, pass the first seed and the number of descriptions.
+"""
+import os
+import random
+import shutil
+import subprocess
+import sys
+from collections import namedtuple
+from pathlib import Path
+
+from judge import Facts, check_pack
+from model import LAYOUT, NUMBERS, SEQUENCES, meets_all, read_input
+
+Description = namedtuple("Description", "seed limits groups cases")
+Case = namedtuple("Case", "count groups limits")
+
+WIDE_LIMITS = [
+    "n <= 20", "m <= 40", "k <= 25", "-2^63 <= p <= 2^63-1",
+    "1 <= w <= 30", "-3 <= a <= 30", "1 <= x <= n", "-2^63 <= y <= 2^63-1",
+]
+
+TREE_SHAPES = ["path", "star", "caterpillar", "binary", "dag"]
+GRAPH_SHAPES = ["loopless", "simple", "connected", "complete", "cycle", "tree", *TREE_SHAPES]
+SEQUENCE_SHAPES = [
+    "sorted", "reversed", "constant", "distinct", "permutation",
+    "nearly_sorted 0", "nearly_sorted 2", "nearly_sorted 3",
+]
+
+# A limit's kind is drawn first, so that limits of one kind often meet.
+LIMITS_BY_KIND = [
+    ["n >= 3", "n < k", "k <= n", "m = k", "m > n + 1", "m <= 4", "k = 0", "1 <= p <= n", "p > m"],
+    ["a > 1", "a < n", "a <= k - 2", "a = 2", "a <= p", "w <= m", "w >= 3", "x < k", "0 <= y < m"],
+    [f"g is {shape}" for shape in GRAPH_SHAPES],
+    [f"{name} is {shape}" for name in "gt" for shape in TREE_SHAPES],
+    [f"a is {shape}" for shape in SEQUENCE_SHAPES],
+    [f"{name} is {shape}" for name in SEQUENCES for shape in SEQUENCE_SHAPES],
+]
+
+
+def random_description(seed, limits):
+    rng = random.Random(seed)
+
+    def some_limits():
+        return [rng.choice(rng.choice(LIMITS_BY_KIND)) for _ in range(rng.randrange(6))]
+
+    groups = {name: some_limits() for name in ("1", "2")}
+    cases = {
+        name: Case(rng.randrange(3), rng.choice([[], [], [], ["2"], ["1", "2"]]), some_limits())
+        for name in ("one", "other")
+    }
+    return Description(seed, limits, groups, cases)
+
+
+def text_of(description):
+    sections = [["task rnd"], [f"seed {description.seed}"], ["input", *LAYOUT]]
+    sections.append(["limits", *description.limits])
+    for name, limits in description.groups.items():
+        sections.append([f"group {name} points 50", *limits])
+    for name, case in description.cases.items():
+        groups = " ".join(["groups", *case.groups]) if case.groups else ""
+        sections.append([f"case {name} count {case.count} {groups}", *case.limits])
+    return "".join("\n  ".join(section) + "\n" for section in sections)
+
+
+def facts_of(description, rows):
+    parts = read_input(rows)
+    assert meets_all(parts, description.limits), rows
+    return Facts(
+        groups={name: meets_all(parts, limits) for name, limits in description.groups.items()},
+        cases={name: meets_all(parts, case.limits) for name, case in description.cases.items()},
+        numbers={name: parts[name] for name in NUMBERS},
+        sequences={name: parts[name] for name in SEQUENCES},
+    )
+
+
+def build_and_judge(description):
+    """Returns the manifest and the table's values, or None if the description is refused."""
+    folder = Path("out")
+    Path("random.pack").write_text(text_of(description))
+    run = subprocess.run([os.environ["PROGRAM"], "random.pack", folder], capture_output=True)
+    if run.returncode != 0:
+        assert run.returncode == 1 and b"no input meets" in run.stderr, run
+        assert not folder.exists()
+        return None
+
+    pack = check_pack(folder, lambda rows: facts_of(description, rows))
+    shutil.rmtree(folder)
+    return pack
+
+
+def search(seeds, limits, check):
+    built = 0
+    for seed in seeds:
+        description = random_description(seed, limits)
+        try:
+            built += check(description) is not None
+        except Exception:
+            print(text_of(description), file=sys.stderr)
+            raise
+    assert built >= len(seeds) / 2, f"only {built} descriptions were accepted"
+
+
+first, count = map(int, sys.argv[1:] or (0, 200))
+search(range(first, first + count), WIDE_LIMITS, build_and_judge)
