@@ -8,9 +8,11 @@ import shutil
 import subprocess
 import sys
 from collections import namedtuple
+from itertools import product
 from pathlib import Path
 
-from judge import Facts, check_pack
+from brute_force import SMALL_LIMITS, allowed_by
+from judge import Facts, check_pack, corner, corner_text
 from model import LAYOUT, NUMBERS, SEQUENCES, meets_all, read_input
 
 Description = namedtuple("Description", "seed limits groups cases")
@@ -90,6 +92,48 @@ def build_and_judge(description):
     return pack
 
 
+def true_extremes(description):
+    """Returns the value that each row of the table should have, or None if a refusal is due."""
+    table = {}
+    for group, limits in description.groups.items():
+        choices, items = allowed_by(description.limits + limits)
+        if not choices:
+            return None
+
+        numbers = {name: [choice[name] for choice in choices] for name in NUMBERS}
+        for name, values in {**numbers, **items}.items():
+            if values:
+                table[group, f"min {name}"] = str(min(values))
+                table[group, f"max {name}"] = str(max(values))
+        table[group, "all at max"] = corner_text(corner(max, choices))
+
+        for name, case in description.cases.items():
+            if group in case.groups or not case.groups:
+                choices, _ = allowed_by(description.limits + limits + case.limits)
+                if choices:
+                    table[group, f"largest {name}"] = corner_text(corner(max, choices))
+                elif case.groups:
+                    return None
+
+    extremes = {extreme for _, extreme in table}
+    return table if all(f"largest {name}" in extremes for name in description.cases) else None
+
+
+def compare_with_brute_force(description):
+    expected, pack = true_extremes(description), build_and_judge(description)
+    assert (pack is None) == (expected is None), "wrongly refused" if expected else "not refused"
+    if pack:
+        manifest, table = pack
+        assert table == expected, table.items() ^ expected.items()
+
+        origins = [origin for test in manifest["tests"] for origin in test["origins"]]
+        for group, (name, case) in product(description.groups, description.cases.items()):
+            start = f"group {group}: case {name}, random"
+            count = case.count if (group, f"largest {name}") in expected else 0
+            assert sum(origin.startswith(start) for origin in origins) == count, start
+    return pack
+
+
 def search(seeds, limits, check):
     built = 0
     for seed in seeds:
@@ -102,5 +146,6 @@ def search(seeds, limits, check):
     assert built >= len(seeds) / 2, f"only {built} descriptions were accepted"
 
 
-first, count = map(int, sys.argv[1:] or (0, 200))
+first, count = map(int, sys.argv[1:] or (0, 120))
 search(range(first, first + count), WIDE_LIMITS, build_and_judge)
+search(range(first, first + count), SMALL_LIMITS, compare_with_brute_force)
