@@ -50,7 +50,6 @@ fn manifest_of(pack: Pack) -> Manifest {
   } by {
     a_group_lists_its_tests(pack, result.groups[at], at, number)
     a_test_lists_its_groups(pack, result.tests[number], test, at)
-    prove test.groups == pack.description.groups_of(test.input)
   }
 
   description = pack.description

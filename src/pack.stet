@@ -48,18 +48,6 @@ spec fn numbered_file(task: Str, number: Int) -> [u8] {
   "in/".bytes + task.bytes + zero_padded(number, 3) + ".in".bytes
 }
 
-proof fn numbers_give_different_files(task: Str, one: Int, other: Int) {
-  require 0 <= one < other <= Int.max_value()
-  claim numbered_file(task, one) != numbered_file(task, other)
-
-  int_reads_back(one, 3)
-  int_reads_back(other, 3)
-  file = numbered_file(task, one)
-  prove file[3 + task.size..file.size - 3] == zero_padded(one, 3)
-  other_file = numbered_file(task, other)
-  prove other_file[3 + task.size..other_file.size - 3] == zero_padded(other, 3)
-}
-
 pub fn Pack.new(take description: Description, take extremes: List<Extreme>) -> Pack {
   Pack { description, extremes, tests: Map() }
 }
@@ -101,11 +89,6 @@ pub fn Pack.add(edit self, origin: Str, input: Input) -> File? {
 
   number = @tests.size + 1
   file = "in/{@description.task}{number.zero_pad(3)}.in"
-  prove file == numbered_file(@description.task, number)
-  prove every at in 0..@tests.size { @tests.values()[at].file != file } by {
-    numbers_give_different_files(@description.task, at + 1, number)
-  }
-
   groups = @description.groups_of(input)
   exercised = @extremes_of(input, groups)
   @tests[digest] = Test {

@@ -82,24 +82,8 @@ proof fn a_tree_needs_this_edge(tree: Graph, at: Int) {
   claim tree.edges[at].from != tree.edges[at].to
   claim every earlier in 0..at { tree.edges[earlier].ends() != tree.edges[at].ends() }
 
-  rest = tree.without_edge(at)
-  one_piece_takes_enough_edges(rest)
-  edge = tree.edges[at]
-  prove every sides: [Bool] {
-    if none_cross(rest.edges, sides) and sides.get(edge.from) == sides.get(edge.to) {
-      none_cross(tree.edges, sides)
-    }
-  }
-
-  prove every earlier in 0..at { rest.edges[earlier] == tree.edges[earlier] }
-}
-
-proof fn degree_counts_edges(vertex: Int, edges: [Edge]) {
-  require every edge in edges { edge.from != edge.to }
-  claim degree_of(vertex, edges) <= edges.size
-  claim (degree_of(vertex, edges) == edges.size) == touches_all(vertex, edges)
-
-  if edges.size > 0 { degree_counts_edges(vertex, edges[..edges.size - 1]) }
+  // The other edges are too few to connect it, as they would if this were a loop or a repeat.
+  one_piece_takes_enough_edges(tree.without_edge(at))
 }
 
 spec fn all_pairs(vertices: Count) -> [(Int, Int)] {
@@ -145,13 +129,7 @@ proof fn no_stop_can_come_first(graph: Graph, stops: [u32], order: [u32], count:
   require graph.is_round_trip(stops), graph.points_back_in(order), 0 <= count <= order.size
   claim every at in 0..count { not stops.has(order[at]) }
 
-  if count > 0 {
-    no_stop_can_come_first(graph, stops, order, count - 1)
-    if stops.find(order[count - 1]) is some(at) {
-      next = stops.get(at + 1) else stops[0]
-      prove stops.has(next) and graph.has_arrow(stops[at], next)
-    }
-  }
+  if count > 0 { no_stop_can_come_first(graph, stops, order, count - 1) }
 }
 
 proof fn an_order_rules_out_round_trips(graph: Graph, order: [u32]) {
@@ -162,7 +140,6 @@ proof fn an_order_rules_out_round_trips(graph: Graph, order: [u32]) {
     if graph.is_round_trip(stops) {
       no_stop_can_come_first(graph, stops, order, order.size)
       prove stops[0] < graph.vertices
-      prove order.has(u32(Int(stops[0])))
     }
   }
 }

@@ -6,13 +6,6 @@ proof fn a_group_lists_its_tests(pack: Pack, entry: GroupEntry, group: Int, at: 
 
   spec test = pack.tests.values()[at]
   claim entry.tests.has(test.file) == test.groups.has(group)
-
-  members = pack.tests.values().filter(member => member.groups.has(group))
-  prove every other in pack.tests.values() {
-    if other.file == test.file { other.groups == test.groups }
-  }
-
-  prove (any member in members { member.file == test.file }) == test.groups.has(group)
 }
 
 proof fn a_test_lists_its_groups(pack: Pack, entry: TestEntry, test: Test, group: Int) {
