@@ -78,7 +78,7 @@ default), and once at its largest. It skips a group that rules it out, and says 
 it's built for just those. If some numbers aren't sizes, each group and case also gets a full-size
 test in which they're random.
 
-Vertex labels, the order of edges and their directions are shuffled, though a `dag` stays one.
+Vertex labels and the order of edges are shuffled. So are the edges' directions, except in a `dag`.
 
 A group that no input fits is refused. So is a case that fits no group, or misses one that it names.
 With `m > 4950` added to group 1 above, you get:
@@ -90,19 +90,31 @@ With `m > 4950` added to group 1 above, you get:
 
 ## What's proved, and what isn't
 
-**Proved:**
-- The checks for `simple`, `connected` and `tree` accept exactly those graphs, and whatever passes as
-  a `path`, `star`, `caterpillar` or `binary` is a tree.
-- The checks for `sorted`, `reversed`, `constant`, `distinct` and `permutation` accept exactly those
-  sequences.
-- A test is assigned to a group if, and only if, it passes the check for each limit of the task and
-  of that group.
-- The pack hands out a file to be saved only if it hasn't handed out the same text before.
+**Proved,** for every run that finishes:
 
-**Checked on every run:** before it's written, each test is checked against its sizes and all the
-limits that it was built for. If one failed, the program would stop and leave no pack.
+| What holds | Where the proof stops |
+|-|-|
+| The check for each graph shape accepts exactly the graphs that have it. A tree has no loop, repeated edge or cycle. | `path`, `cycle` and `caterpillar` are defined as connected, with certain numbers of edges at each vertex. That this gives one line, ring or spine is tested on small graphs. For `dag`, see also below. |
+| The check for each sequence shape accepts exactly the sequences that have it, including the count for `nearly_sorted`. | |
+| A test is in a group if, and only if, it meets each limit of the task and of that group. | Reading the limits from the description is only tested. |
+| Each group's smallest and largest test are planned, under all of the task's and the group's limits. So is the largest test of each case that it takes, under that case's too. It takes every case that names it. | Working out those sizes, which other cases a group takes, and the rest of the plan are only tested. |
+| Every planned input is saved unless it's a repeat. No input or file name is used twice, and the numbering has no gaps. | A repeat is a file with the same SHA-256. Turning an input into text and putting it on the disk are only tested, as is the absence of stray files. |
+| `manifest.json` has each group with its points, and each test. Both of its lists put a test in exactly the groups that it's in. | A test's numbers and origins are only tested. |
+| A row of `extremes.txt` lists exactly the tests of its group that reach its extreme. For "largest CASE", they meet the case's limits too. Joining their numbers into ranges adds and drops none. | It's only tested that a row's value is the true extreme, that some test reaches it, that sequences have their rows, and how the table is printed. |
 
-**Only tested:** the rest of the shape checks; reading a description and working out its amounts;
-that only impossible requests are refused (against lists of all small graphs and sequences); that
-every extreme is reached; shuffling and repeatability; the text of the inputs, the manifest and the
-table (against independent validators); and saving, with crashes and failing disks.
+**Checked on every run:** the builders aren't proved. Before it's written, each test is checked
+against its sizes and all the limits that it was built for. And before a graph is ruled not to be a
+`dag`, the cycle that the graph library found is checked against its edges. If either check failed,
+the program would stop and leave no pack.
+
+**Only tested:**
+- Reading a description and its amounts.
+- The written packs, by validators in Python that share no code with the program. For both examples
+  and 240 random descriptions of one layout, they hold each file to the group and the case that it
+  came from, and work out the manifest's lists and the whole table from the files.
+- That only impossible requests are refused, and that each extreme is the true one, against searches
+  of all small inputs.
+- That shuffling hides how paths, stars, caterpillars, binary and random trees are built, and the
+  order of a `dag`. These are statistical tests on fixed seeds.
+- That a seed always gives the same pack.
+- Saving, with crashes, failing disks and two runs at once.
