@@ -96,3 +96,10 @@ test "a connected graph's first edges aren't its spanning tree" {
   graph = built(1, 100, each(300, 4000), [:connected, each(:simple, :loopless, :dag)])
   expect not Graph { ..graph, edges: graph.edges[..99] }.has_shape(:connected)
 }
+
+test "a dag's directions don't show which end of an edge is the parent" {
+  edges = built(1, 1000, 999, [:dag, each(:tree, :star, :binary)]).edges
+
+  // As built, every vertex but the root is the second end of exactly one edge.
+  expect Set.of(edges.map(edge => edge.to)).size < 999
+}
