@@ -103,3 +103,30 @@ test "a dag's directions don't show which end of an edge is the parent" {
   // As built, every vertex but the root is the second end of exactly one edge.
   expect Set.of(edges.map(edge => edge.to)).size < 999
 }
+
+test "whatever the shapes, any edge may point either way that they allow" {
+  set_time_limit(120s)
+  shape = each(Shape.all)
+  shapes: List<Shape> = if each(false, true) { [shape, :dag] } else { [shape] }
+  if shapes == [:path, :dag] { return }  // That's one long chain, which has its own test above.
+
+  count = match shape {
+    :complete => 6
+    :cycle => 4
+    else => 3
+  }
+
+  var outcomes = Set<List<Edge>>()
+  for seed in 0..10_000 { outcomes.add(in_order(built(seed, 4, count, shapes).edges)) }
+
+  for edges in outcomes {
+    for at, edge in edges {
+      var turned = copy edges
+      turned[at] = Edge { from: edge.to, to: edge.from }
+      graph = Graph { vertices: 4, edges: in_order(turned) }
+      expect outcomes.has(graph.edges) == shapes.all(wanted => graph.has_shape(wanted))
+    }
+  }
+}
+
+fn in_order(edges: [Edge]) -> List<Edge> { edges.sorted_by(edge => (edge.from, edge.to)) }
