@@ -5,9 +5,9 @@
   may list. SIO2's names (`abc1a.in`) tie a file to one group, so they would need copies.
 - SPEC.md doesn't say what "nearly sorted" means. Here it's that at most K items differ from the
   item that sorting would put in their place.
-- SPEC.md asks only for labels to be shuffled. Should a `dag` hide its directions too? Today a
-  connected one has a single source, which reaches every vertex. That makes a `dag path` one long
-  chain, but it also puts the center of a `dag star` first on every line.
+- Is it right that a `dag path` is always one chain? That gives the deepest dag, but never a path
+  whose edges point both ways. Any other `dag` has random directions, so a sparse one is shallow and
+  has many sources. A tree written as `parent child`, or a dag with one source, would need a shape.
 
 ## Rules that must always hold
 1. Every property that I ask for holds exactly: my trees are connected, and my simple graphs have no

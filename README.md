@@ -78,7 +78,8 @@ default), and once at its largest. It skips a group that rules it out, and says 
 it's built for just those. If some numbers aren't sizes, each group and case also gets a full-size
 test in which they're random.
 
-Vertex labels and the order of edges are shuffled. So are the edges' directions, except in a `dag`.
+Vertex labels, the order of edges and their directions are shuffled. A `dag`'s edges follow a random
+order of its vertices, except that a `dag path` is one long chain.
 
 A group that no input fits is refused. So is a case that fits no group, or misses one that it names.
 With `m > 4950` added to group 1 above, you get:

@@ -1,7 +1,7 @@
 // Builds a random graph that has several shapes at once.
 //
-// Until the labels are shuffled, every edge leads from its lower end to its higher one. So any
-// graph without loops is built as a dag.
+// Until its directions are shuffled, every edge leads from its lower end to its higher one. So each
+// pair has one spelling, and a path is a chain.
 import random { Rng }
 import ./graphs { Count, Edge, Graph, Shape }
 
@@ -12,17 +12,34 @@ pub fn build(edit rng: Rng, request: Request) -> Graph {
   var edges = request.skeleton(edit rng)
   if edges.size < request.edges { request.fill(edit rng, edit edges) }
 
-  // A solution mustn't be able to learn the construction from the labels or from the edges' order.
-  var labels = List.filled_by(request.vertices, vertex => vertex)
-  rng.shuffle(edit labels)
+  // A solution mustn't be able to learn the construction from the labels, or from the edges' order
+  // or directions.
+  labels = random_order(edit rng, request.vertices)
   rng.shuffle(edit edges)
-  keeps_direction = request.shapes.has(:dag)
-  for edit edge in edges {
-    edge = Edge { from: labels[edge.from], to: labels[edge.to] }
-    if not keeps_direction and rng.below(2) == 0 { swap(edit edge.from, edit edge.to) }
-  }
+  request.shuffle_directions(edit rng, edit edges)
+  for edit edge in edges { edge = Edge { from: labels[edge.from], to: labels[edge.to] } }
 
   Graph { vertices: request.vertices, edges }
+}
+
+fn random_order(edit rng: Rng, vertices: Count) -> List<Int> {
+  var order = List.filled_by(vertices, vertex => vertex)
+  rng.shuffle(edit order)
+  order
+}
+
+// A dag that's a path is left as one chain, which is how a coach asks for the deepest dag.
+fn Request.shuffle_directions(self, edit rng: Rng, edit edges: [Edge]) {
+  if not @shapes.has(:dag) {
+    for edit edge in edges {
+      if rng.below(2) == 0 { swap(edit edge.from, edit edge.to) }
+    }
+  } else if not @shapes.has(:path) {
+    ranks = random_order(edit rng, @vertices)
+    for edit edge in edges {
+      if ranks[edge.from] > ranks[edge.to] { swap(edit edge.from, edit edge.to) }
+    }
+  }
 }
 
 // Returns the edges that connect the graph, if it has to be connected. Where two shapes are asked
