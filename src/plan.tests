@@ -91,3 +91,8 @@ test "adding a case leaves the other tests as they were" {
   after = inputs("case new\ncase old", 5)
   expect inputs("case old", 5).all(input => after.has(input))
 }
+
+test "a parameter gets a random value when the size is a constant" {
+  text = "task t\ninput\n line s\n tree t vertices 1000\ngroup 1 points 1\n 1 <= s <= 1000"
+  expect plan_groups(parser.parse(text))[0].recipes(0).any(recipe => 1 < recipe.numbers[0] < 1000)
+}
