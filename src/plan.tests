@@ -96,3 +96,28 @@ test "a parameter gets a random value when the size is a constant" {
   text = "task t\ninput\n line s\n tree t vertices 1000\ngroup 1 points 1\n 1 <= s <= 1000"
   expect plan_groups(parser.parse(text))[0].recipes(0).any(recipe => 1 < recipe.numbers[0] < 1000)
 }
+
+test "in any layout, each group and case gets a full-size test with random parameters" {
+  (names, size, limit) = each(
+    ("p q", "9", ""),
+    ("p q n", "n", "n = 9"),
+    ("p q n", "n", "n <= 9"),
+    ("p q n", "n + 1", "n <= 9"),
+  )
+  (part, items) = each(
+    ("tree t vertices {size}", ""),
+    ("graph g vertices 3 edges {size}", ""),
+    ("sequence a length {size}", "a = 1"),
+    ("columns a length {size}", "a = 1"),
+  )
+  text = "task t\ninput\n line {names}\n {part}\nlimits\n {limit}\n {items}\n"
+    + " 0 <= p <= 10^9\n 0 <= q <= 10^9\ngroup 1 points 1\ncase c count 0"
+  plan = plan_groups(parser.parse(text))[0]
+  random_ones = plan.recipes(0).filter(recipe => {
+    recipe.numbers[..2].all(value => 0 < value < 1_000_000_000)
+      and recipe.numbers[2..].all(value => value == 9)
+  })
+
+  expect random_ones.map(recipe => recipe.origin)
+    == ["group 1: case c, full size", "group 1: full size"]
+}
