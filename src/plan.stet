@@ -96,7 +96,7 @@ pub fn GroupPlan.recipes(self, seed: Int) -> List<Recipe> {
       recipes.push(@random_recipe(seed, "{name}, random {count}", planned.scope))
     }
 
-    if planned.scope.has_sizes_and_parameters() {
+    if planned.scope.has_parameters() {
       recipes.push(@random_recipe(seed, "{name}, full size", planned.scope, is_full_size: true))
     }
 
@@ -104,7 +104,7 @@ pub fn GroupPlan.recipes(self, seed: Int) -> List<Recipe> {
   }
 
   // The largest test may well be an easy one, since it has k = n, or both ends of a route at n.
-  if @scope.has_sizes_and_parameters() {
+  if @scope.has_parameters() {
     recipes.push(@random_recipe(seed, "full size", @scope, is_full_size: true))
   }
 

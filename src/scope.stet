@@ -80,8 +80,8 @@ pub fn Scope.largest_with_least(self, number: Size) -> List<Int> {
   space.lowest.map(value => Int(value))
 }
 
-// Returns whether the input has both sizes and parameters, which are its other numbers.
-pub fn Scope.has_sizes_and_parameters(self) -> Bool { 0 < @sizes.size < @largest.size }
+// A parameter is a number that isn't a size.
+pub fn Scope.has_parameters(self) -> Bool { @sizes.size < @largest.size }
 
 // Sizes are chosen first, so that a parameter such as k <= n doesn't skew them.
 pub fn Scope.random_numbers(self, edit rng: Rng, is_full_size: Bool = false) -> List<Int> {
