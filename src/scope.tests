@@ -55,3 +55,16 @@ test "a size that can't be built is refused" {
   expect problem(["n <= 2^30+1", "m <= 4", "k = 1", "w = 1"])
     == "`g` could have a size of 1073741825, and at most 2^30 can be built"
 }
+
+fn two_graphs(limits: [Str]) -> Scope {
+  start = "task t\ninput\n line n m k j\n graph g vertices n edges m\n graph h vertices k edges j\n"
+  description = parser.parse(start + "limits\n " + limits.join("\n ") + "\ngroup 1 points 1")
+  Scope(description.layout, description.limits)
+}
+
+test "sizes that hold each other down are planned quickly" {
+  set_time_limit(30s)
+  found = two_graphs(["g is simple", "h is complete", "j <= m + 10", "n < k <= 2*10^5"])
+  expect found.largest == [10, 45, 11, 55]
+  expect [0, 1, 2, 3].all(number => found.largest_with_least(number) == found.largest)
+}
