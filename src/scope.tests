@@ -68,3 +68,16 @@ test "sizes that hold each other down are planned quickly" {
   expect found.largest == [10, 45, 11, 55]
   expect [0, 1, 2, 3].all(number => found.largest_with_least(number) == found.largest)
 }
+
+test "once a scope is known, choosing numbers in it is quick, however loose the stated limits" {
+  set_time_limit(30s)
+  shape = each("g is simple", "g is complete")
+  tie = each("j = m + 6", "j <= m + 100")
+  found = two_graphs([shape, "h is complete", tie, "n < k <= 10^4"])
+
+  var rng = random.new(1)
+  for _ in 0..300 {
+    [n, m, k, j] = found.random_numbers(edit rng) else panic("four numbers")
+    expect n < k and m <= n * (n - 1) / 2 and j == k * (k - 1) / 2 and j <= m + 100
+  }
+}
