@@ -23,12 +23,16 @@ pub fn Scope.new(layout: Layout, limits: [Limit]) -> Scope {
   claim if succeeds { result.limits == limits }
 
   demands = Demands(layout, limits)
-  space = demands.solve() else fail Problem.conflict(narrow_conflict(layout, limits))
+  var space = demands.solve() else fail Problem.conflict(narrow_conflict(layout, limits))
 
   var smallest = List<Int>(), largest = List<Int>()
   for number, name in layout.numbers {
     smallest.push(Int.of(space.lowest[number]) else fail Problem.unlimited(name))
-    largest.push(Int.of(space.highest(number)) else fail Problem.unlimited(name))
+    highest = Int.of(space.highest(number)) else fail Problem.unlimited(name)
+    largest.push(highest)
+
+    // Ruling out a value can take a step for each one above it, so spare later searches that.
+    space.cap(number, highest)
   }
 
   for sequence in demands.sequences {

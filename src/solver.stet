@@ -27,7 +27,7 @@ pub fn solve(number_count: Size, take constraints: List<Constraint>) -> Space? {
 }
 
 pub fn Space.highest(self, number: Size) -> i128 {
-  first_from(@lowest[number], floor => @lowest_with(number, floor) is none) - 1
+  first_between(@lowest[number], top + 1, floor => @lowest_with(number, floor) is none) - 1
 }
 
 // Keeps the solutions in which the number is at least `floor`, which can't be above its highest.
@@ -38,11 +38,13 @@ pub fn Space.raise(edit self, number: Size, floor: i128) {
 pub fn Space.maximize(edit self, number: Size) { @raise(number, @highest(number)) }
 
 // Keeps the solutions in which the number is at its lowest.
-pub fn Space.minimize(edit self, number: Size) {
-  @constraints.push(Constraint {
-    smaller: Term { number },
-    larger: Term { offset: @lowest[number] },
-  })
+pub fn Space.minimize(edit self, number: Size) { @cap(number, @lowest[number]) }
+
+// Keeps the solutions in which the number is at most `ceiling`.
+pub fn Space.cap(edit self, number: Size, ceiling: i128) {
+  require ceiling >= @lowest[number]
+
+  @constraints.push(Constraint { smaller: Term { number }, larger: Term { offset: ceiling } })
 }
 
 fn Space.lowest_with(self, number: Size, floor: i128) -> List<i128>? {
@@ -106,16 +108,24 @@ fn mend_each(constraints: [Constraint], take numbers: List<i128>) -> List<i128>?
     if constraint.larger.value(numbers) >= needed { continue }
 
     number = try constraint.larger.number
-    numbers[number] = first_from(numbers[number], value => constraint.larger.at(value) >= needed)
+    numbers[number] = first_near(numbers[number], value => constraint.larger.at(value) >= needed)
     if numbers[number] > top { return none }
   }
 
   numbers
 }
 
-// Finds by bisection the first value from `start` that is high enough, or returns top + 1.
-fn first_from(start: i128, is_high_enough: fn(i128) -> Bool) -> i128 {
-  var low = start, high = top + 1
+// Finds the first value from `start` that is high enough, or returns top + 1. The nearer that is,
+// the fewer steps it takes.
+fn first_near(start: i128, is_high_enough: fn(i128) -> Bool) -> i128 {
+  var step: i128 = 1
+  while start + step <= top and not is_high_enough(start + step) { step *= 2 }
+  first_between(start, min(start + step, top + 1), is_high_enough)
+}
+
+// Finds by bisection the first value in `start..end` that is high enough, or returns `end`.
+fn first_between(start: i128, end: i128, is_high_enough: fn(i128) -> Bool) -> i128 {
+  var low = start, high = end
   while low < high {
     middle = low + (high - low) / 2
     if is_high_enough(middle) { high = middle } else { low = middle + 1 }
