@@ -67,3 +67,8 @@ test "a damaged description is read or refused, without a panic" (position: u16,
   bytes[Int(position) % bytes.size] = byte
   _ = mistake(bytes.utf8_lossy())
 }
+
+test "a declared number isn't called undeclared where a constant is needed" {
+  expect mistake("input\n line n k\n sequence a length n\nlimits\n a is nearly_sorted k")
+    == "line 5: expected a constant, and not `k`"
+}
