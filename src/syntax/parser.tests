@@ -72,3 +72,11 @@ test "a declared number isn't called undeclared where a constant is needed" {
   expect mistake("input\n line n k\n sequence a length n\nlimits\n a is nearly_sorted k")
     == "line 5: expected a constant, and not `k`"
 }
+
+test "wherever a constant is needed, any name is refused for not being one" {
+  place = each("seed", "group 1 points", "case c count", "limits\n a is nearly_sorted")
+  name = each("n", "a", "unknown")
+  amount = each("{name}", "{name} - 1", "1 + {name}", "-{name}", "2*{name}", "2^{name}")
+  expect mistake("input\n line n\n sequence a length n\n{place} {amount}").cut(':').1
+    == " expected a constant, and not `{name}`"
+}
