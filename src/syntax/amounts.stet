@@ -19,18 +19,25 @@ pub fn expect_keyword(edit line: Scanner, keyword: Str) {
 }
 
 pub fn read_amount(edit line: Scanner, layout: Layout) -> Amount {
+  read_sum(edit line, layout.numbers, is_constant: false)
+}
+
+pub fn read_constant(edit line: Scanner) -> Int {
+  read_sum(edit line, [], is_constant: true).offset
+}
+
+fn read_sum(edit line: Scanner, names: [Text], is_constant: Bool) -> Amount {
   var number: Size? = none, total: i128 = 0, sign = if line.eat_token("-") { -1 } else { 1 }
   loop {
-    if is_at_name(edit line) {
+    if not is_constant and is_at_name(edit line) {
       name = read_name(edit line)
       if number is not none or sign < 0 { fail too_complex(line) }
-      number =
-        layout.numbers.find(name) else fail line.error("`{name}` isn't declared as a number above")
+      number = names.find(name) else fail line.error("`{name}` isn't declared as a number above")
       if line.eat_token("*") or line.eat_token("^") or line.eat_token("/") {
         fail too_complex(line)
       }
     } else {
-      product = read_product(edit line)
+      product = read_product(edit line, is_constant)
       total = total.checked_add(sign * product) else fail too_large(line)
     }
 
@@ -40,8 +47,6 @@ pub fn read_amount(edit line: Scanner, layout: Layout) -> Amount {
   Amount { number, offset: Int.of(total) else fail too_large(line) }
 }
 
-pub fn read_constant(edit line: Scanner) -> Int { read_amount(edit line, Layout {}).offset }
-
 pub fn read_count(edit line: Scanner) -> Size {
   Size.of(read_constant(edit line)) else fail line.error("expected a number from 0 to 2^56")
 }
@@ -50,11 +55,11 @@ pub fn shifted(line: Scanner, amount: Amount, change: Int) -> Amount {
   Amount { ..amount, offset: amount.offset.checked_add(change) else fail too_large(line) }
 }
 
-fn read_product(edit line: Scanner) -> i128 {
+fn read_product(edit line: Scanner, is_constant: Bool) -> i128 {
   var product: i128 = 1
   loop {
-    base = read_digits(edit line)
-    exponent = if line.eat_token("^") { read_digits(edit line) } else { 1 }
+    base = read_digits(edit line, is_constant)
+    exponent = if line.eat_token("^") { read_digits(edit line, is_constant) } else { 1 }
 
     // Within 128 steps the product has overflowed, or it has stopped changing.
     for _ in 0..Int(min(exponent, 128)) {
@@ -65,8 +70,13 @@ fn read_product(edit line: Scanner) -> i128 {
   }
 }
 
-fn read_digits(edit line: Scanner) -> u64 {
-  if is_at_name(edit line) { fail too_complex(line) }
+fn read_digits(edit line: Scanner, is_constant: Bool) -> u64 {
+  if is_at_name(edit line) {
+    if not is_constant { fail too_complex(line) }
+    name = read_name(edit line)
+    fail line.error("expected a constant, and not `{name}`")
+  }
+
   word = line.eat_word(digits).replace("_", "")
   if word.is_empty() { fail line.error("expected a number") }
   word.to_u64() else fail too_large(line)
