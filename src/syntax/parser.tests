@@ -80,3 +80,8 @@ test "wherever a constant is needed, any name is refused for not being one" {
   expect mistake("input\n line n\n sequence a length n\n{place} {amount}").cut(':').1
     == " expected a constant, and not `{name}`"
 }
+
+test "a column may be called length" {
+  expect mistake("task t\ninput\n line m\n columns from to length length m\ngroup 1 points 1")
+    == "accepted"
+}
