@@ -85,3 +85,31 @@ test "a column may be called length" {
   expect mistake("task t\ninput\n line m\n columns from to length length m\ngroup 1 points 1")
     == "accepted"
 }
+
+test "a word of the syntax can name any part, and changes nothing else" {
+  word = each(
+    "task seed input limits group case line sequence columns graph tree".words().list()
+      + "length vertices edges weights is sorted path".words().list()
+  )
+  template = """
+    task t
+    input
+      line A B
+      sequence C length A
+      columns D E F length B
+      graph G vertices A edges B weights H I
+      tree J vertices B weights K
+    group 1 points 1
+      A <= B
+      E <= B
+      1 <= H <= A
+      F is sorted
+      G is path
+    """
+  plain = parse(template)
+  renamed = parse(template.replace(each("A B C D E F G H I J K".words().list()), word))
+  expect renamed.layout.parts == plain.layout.parts
+  expect renamed.layout.sizes().map(size => size.1) == plain.layout.sizes().map(size => size.1)
+  expect renamed.groups[0].limits.map(limit => limit.rules)
+    == plain.groups[0].limits.map(limit => limit.rules)
+}
