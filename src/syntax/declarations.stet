@@ -2,7 +2,7 @@
 import scan { Scanner }
 import /src/layout { Amount, GraphSlot, Layout, SequenceSlot }
 import /src/limits { Rule }
-import ./amounts { expect_keyword, name_chars, read_name }
+import ./amounts { expect_keyword, is_at_name, name_chars, read_name }
 
 // Adds the line's part to the layout, and returns the rules that it implies.
 pub fn read_part(edit line: Scanner, edit layout: Layout) -> List<Rule> {
@@ -25,7 +25,7 @@ pub fn read_part(edit line: Scanner, edit layout: Layout) -> List<Rule> {
       layout.parts.push(:sequence(sequences[0]))
     }
     "columns" => {
-      names = read_names(edit line, until: "length")
+      names = read_column_names(edit line, layout)
       length = read_size(edit line, layout, "length")
       sequences = add_sequences(line, edit layout, names, length)
       layout.parts.push(:columns(sequences))
@@ -62,15 +62,27 @@ fn read_size(edit line: Scanner, layout: Layout, keyword: Str) -> Amount {
   amounts.read_amount(edit line, layout)
 }
 
-// Reads at least one name, and stops before the word `until` or at the end of the line.
-fn read_names(edit line: Scanner, until: Str = "") -> List<Text> {
-  var names = List<Text>()
-  loop {
+// Reads at least one name, and all that follow it.
+fn read_names(edit line: Scanner) -> List<Text> {
+  var names: List<Text> = [read_name(edit line)]
+  while is_at_name(edit line) { names.push(read_name(edit line)) }
+  names
+}
+
+fn read_column_names(edit line: Scanner, layout: Layout) -> List<Text> {
+  var names: List<Text> = [read_name(edit line)]
+  while is_at_name(edit line) and not is_at_length_keyword(line, layout) {
     names.push(read_name(edit line))
-    var ahead = copy line
-    next = ahead.eat_word(name_chars)
-    if next.is_empty() or next == until { return names }
   }
+
+  names
+}
+
+// A column may be called `length` too, unless a number is. Then the keyword is the last one.
+fn is_at_length_keyword(line: Scanner, layout: Layout) -> Bool {
+  var ahead = copy line
+  ahead.eat_keyword("length", name_chars)
+    and (layout.numbers.has("length") or not ahead.rest.words().has("length"))
 }
 
 fn add_sequences(line: Scanner, edit layout: Layout, names: [Text], length: Amount) -> List<Size> {
