@@ -8,6 +8,14 @@
 - Is it right that a `dag path` is always one chain? That gives the deepest dag, but never a path
   whose edges point both ways. Any other `dag` has random directions, so a sparse one is shallow and
   has many sources. A tree written as `parent child`, or a dag with one source, would need a shape.
+- Should `binary` give deep trees too? Alone, it always builds the balanced tree, so a group of
+  binary trees needs a `path` or `caterpillar` case to stop a solution that's slow on deep ones.
+- Should limits that no item can meet, such as `5 <= w <= 3`, always be refused? Today they're
+  accepted if the sequence may be empty, so a typo can leave a group with only the one-vertex tree.
+  Refusing them would also turn away some groups and cases that are meant to have no items.
+- Is it worth solving exactly for two graphs whose edge counts are tied, where one is `complete`?
+  The solver stops looking once it's past 2^30 edges. If the next solution is far beyond that, it's
+  missed, and the group gets the largest size that can be built in place of a refusal.
 
 ## Rules that must always hold
 1. Every property that I ask for holds exactly: my trees are connected, and my simple graphs have no
@@ -28,6 +36,11 @@
 - An extreme is what all of a group's limits allow together. With `n <= 100` and `m <= 10^6`, a simple
   graph's largest m is 4950, and that's not an error.
 - A graph that isn't `simple` may have repeated edges, and loops too unless a shape rules them out.
+- A caterpillar's spine has about half of its vertices. A sequence that's `reversed` and
+  `nearly_sorted` is built constant, unless it's `distinct`.
+- The smallest input has the lowest items. It also stands for any "least" test with the same numbers,
+  so with `n = 1000`, the sparsest graph may have only the lowest weights.
+- From the 1000th test on, names have more digits, so take the order from the manifest.
 - Vertex 1 is shuffled like any other, so it's not an end of a path or the root of a binary tree.
 - Adding a case or a group leaves the contents of the other tests alone, but may renumber them.
 - The seed is 0 unless one is given. Points needn't add up to 100.

@@ -14,7 +14,11 @@ The folder has to be new or empty, and it appears whole or not at all. It holds:
 - `extremes.txt`: the extremes of each group, and the tests that reach them
 
 The exit code is 1 if the description is wrong or impossible, and 2 for a wrong command line or a
-file that can't be read or written.
+file that can't be read or written. If only the printed summary is lost, the pack is kept, and the
+code is 101, or 141 for a closed pipe.
+
+Name the folder itself, inside one that exists, and not `.` or a link. A run that's killed leaves
+`.partial-tree-of-NAME` beside it, which the next run for that folder removes.
 
 ## A description
 
@@ -116,6 +120,6 @@ the program would stop and leave no pack.
 - That only impossible requests are refused, and that each extreme is the true one, against searches
   of all small inputs.
 - That shuffling hides how paths, stars, caterpillars, binary and random trees are built, and the
-  order of a `dag`. These are statistical tests on fixed seeds.
+  order and directions of a `dag`. These are statistical tests on fixed seeds.
 - That a seed always gives the same pack.
 - Saving, with crashes, failing disks and two runs at once.
