@@ -121,3 +121,50 @@ test "in any layout, each group and case gets a full-size test with random param
   expect random_ones.map(recipe => recipe.origin)
     == ["group 1: case c, full size", "group 1: full size"]
 }
+
+// Lists each n and k for which a complete graph on k vertices has `gap` more edges than one on n,
+// from the largest down. That is, (k - n)(k + n - 1) = 2 gap.
+fn clique_sizes(gap: Int) -> List<(Int, Int)> {
+  var sizes = List<(Int, Int)>()
+  for more in 1..=(2 * gap).isqrt() {
+    n = (2 * gap / more - more + 1) / 2
+    if n >= 1 and more * (2 * n + more - 1) == 2 * gap { sizes.push((n, n + more)) }
+  }
+
+  sizes
+}
+
+expect clique_sizes(1_580_032) == [(1_580_032, 1_580_033), (253, 1796)]
+
+test "what is said of tied sizes is true, however far apart their solutions are" {
+  set_time_limit(300s)
+  most = each(3000, 100_000, 1_000_000_000)
+  heading = each("", "case c groups 1", "case c")
+  var rng = random.new(each(0..4) + 10 * (most + heading.size))
+
+  // A gap with few odd factors has few solutions.
+  gap = rng.between(1, 9) << rng.between(0, 24)
+  least = if rng.chance(0.5) { 1 } else { 1 << rng.between(1, 16) }
+  text = "task t\ninput\n line n k m j\n graph g vertices n edges m\n graph h vertices k edges j\n"
+    + "limits\n g is complete\n h is complete\n j = m + {gap}\n k <= {most}\n"
+    + "group 1 points 1\n{heading}\n n >= {least}"
+
+  found = plan_groups(parser.parse(text)) catch Refusal(refused) {
+    message = refused.message
+    if message.contains("2^30") {
+      expect most * (most - 1) / 2 > 1 << 30 and not message.contains("fits no group")
+    } else {
+      // The listed lines have to clash by themselves.
+      expect ["no input meets", "g is", "h is", "j = m"].all(part => message.contains(part))
+      expect clique_sizes(gap).all(((n, k)) => {
+        (n < least and message.contains("n >=")) or (k > most and message.contains("k <="))
+      })
+    }
+
+    return
+  }
+
+  (n, k) = clique_sizes(gap).first_where(size => size.1 <= most) else panic("nothing fits")
+  expect found[0].scope.largest[..2] == [n, k] and n >= least
+  expect found[0].cases.all(planned => planned.scope.largest == found[0].scope.largest)
+}
