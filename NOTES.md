@@ -13,17 +13,16 @@
 - Should limits that no item can meet, such as `5 <= w <= 3`, always be refused? Today they're
   accepted if the sequence may be empty, so a typo can leave a group with only the one-vertex tree.
   Refusing them would also turn away some groups and cases that are meant to have no items.
-- Is it worth solving exactly for two graphs whose edge counts are tied, where one is `complete`?
-  The solver stops looking once it's past 2^30 edges. If the next solution is far beyond that, it's
-  missed, and the group gets the largest size that can be built in place of a refusal.
 
 ## Rules that must always hold
 1. Every property that I ask for holds exactly: my trees are connected, and my simple graphs have no
    loops or repeated edges.
 2. A test is in every group whose limits it meets, and in no other.
-3. If I ask for something impossible, I'm told why, and nothing is written. If it's possible, I get it.
+3. If I ask for something impossible, I'm told why, and nothing is written. If it's possible, I get it,
+   unless it may be too large to build. A search that gave up never counts as finding nothing.
 4. No two input files are the same.
 5. Every group has tests at its limits, and the table lists only extremes that a test really reaches.
+   It never gives a value as a group's largest when a larger one meets its limits.
 6. The same description and seed always give the same pack.
 7. I get a whole pack or none, and no file of mine is lost.
 

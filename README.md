@@ -93,6 +93,11 @@ With `m > 4950` added to group 1 above, you get:
       line 15: n <= 100
       line 16: m > 4950
 
+Limits that allow a size above 2^30 are refused too. So are limits that leave room for a graph with
+more than 2^30 edges, if it can't be settled quickly whether one fits. That can happen when a
+`complete` graph's edges are tied to another graph's, as in `j = m+6`, with about 10^6 vertices or
+more allowed. Give tighter limits: it never happens if each graph is limited to 2^30 edges.
+
 ## What's proved, and what isn't
 
 **Proved,** for every run that finishes:
@@ -118,7 +123,7 @@ the program would stop and leave no pack.
   and 240 random descriptions of one layout, they hold each file to the group and the case that it
   came from, and work out the manifest's lists and the whole table from the files.
 - That only impossible requests are refused, and that each extreme is the true one, against searches
-  of all small inputs.
+  of all small inputs, and against the exact sizes of two complete graphs whose edges are tied.
 - That shuffling hides how paths, stars, caterpillars, binary and random trees are built, and the
   order and directions of a `dag`. These are statistical tests on fixed seeds.
 - That a seed always gives the same pack.

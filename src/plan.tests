@@ -153,12 +153,17 @@ test "what is said of tied sizes is true, however far apart their solutions are"
     message = refused.message
     if message.contains("2^30") {
       expect most * (most - 1) / 2 > 1 << 30 and not message.contains("fits no group")
-    } else {
-      // The listed lines have to clash by themselves.
-      expect ["no input meets", "g is", "h is", "j = m"].all(part => message.contains(part))
+      return
+    }
+
+    // The listed lines have to clash by themselves.
+    expect ["no input meets", "h is", "j = m"].all(part => message.contains(part))
+    if message.contains("g is") {
       expect clique_sizes(gap).all(((n, k)) => {
         (n < least and message.contains("n >=")) or (k > most and message.contains("k <="))
       })
+    } else {
+      expect message.contains("k <=") and most * (most - 1) / 2 < gap
     }
 
     return
@@ -167,4 +172,16 @@ test "what is said of tied sizes is true, however far apart their solutions are"
   (n, k) = clique_sizes(gap).first_where(size => size.1 <= most) else panic("nothing fits")
   expect found[0].scope.largest[..2] == [n, k] and n >= least
   expect found[0].cases.all(planned => planned.scope.largest == found[0].scope.largest)
+}
+
+test "a case isn't skipped on a search that gave up" {
+  set_time_limit(120s)
+
+  // The group's searches each cover half of this range at most, but the case's covers all of it.
+  text = "task t\ninput\n line n k m j\n graph g vertices n edges m\n graph h vertices k edges j\n"
+    + "limits\n g is simple\n h is complete\n n < k <= 2*10^6\n"
+    + "group 1 points 1\n j <= m + 10\ngroup 2 points 1\n k <= 30\ncase c\n n >= 20"
+  expect plan_groups(parser.parse(text)) fails Refusal {
+    message: "case c in group 1: {scope.Problem.unsettled.message()}",
+  }
 }

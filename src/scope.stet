@@ -5,9 +5,13 @@ import ./draws
 import ./graphs
 import ./layout { Layout }
 import ./limits { Limit }
-import ./solver { Space }
+import ./solver { GaveUp, Space }
 
-pub type Problem = conflict(List<Limit>) | unlimited(name: Text) | too_large(name: Text, size: i128)
+pub type Problem =
+  | conflict(List<Limit>)
+  | unlimited(name: Text)
+  | too_large(name: Text, size: i128)
+  | unsettled  // The solver gave up, so there may be an input that's too large, or none at all.
 
 // The numbers that a list of limits allows. An input can be built for each choice of them.
 pub type Scope {
@@ -22,13 +26,19 @@ pub type Scope {
 pub fn Scope.new(layout: Layout, limits: [Limit]) -> Scope {
   claim if succeeds { result.limits == limits }
 
+  settle(layout, limits) catch GaveUp(_) { fail Problem.unsettled }
+}
+
+fn settle(layout: Layout, limits: [Limit]) -> Scope {
+  claim if succeeds { result.limits == limits }
+
   demands = Demands(layout, limits)
   var space = demands.solve() else fail Problem.conflict(narrow_conflict(layout, limits))
 
   var smallest = List<Int>(), largest = List<Int>()
   for number, name in layout.numbers {
     smallest.push(Int.of(space.lowest[number]) else fail Problem.unlimited(name))
-    highest = Int.of(space.highest(number)) else fail Problem.unlimited(name)
+    highest = Int.of(space.find_highest(number)) else fail Problem.unlimited(name)
     largest.push(highest)
 
     // Ruling out a value can take a step for each one above it, so spare later searches that.
@@ -49,12 +59,14 @@ pub fn Scope.new(layout: Layout, limits: [Limit]) -> Scope {
   Scope { limits, demands, smallest, largest, space, sizes }
 }
 
-// Drops limits that can't all hold, until each one that's left is needed for the conflict.
+// Drops limits that can't all hold, until each one that's left is needed for the conflict. A
+// limit also stays if the solver gives up without it.
 fn narrow_conflict(layout: Layout, limits: [Limit]) -> List<Limit> {
   var needed = copy limits
   for at in reverse 0..limits.size {
     others = needed[..at] + needed[at + 1..]
-    if Demands(layout, others).solve() is none { needed = others }
+    solved = Demands(layout, others).solve() catch GaveUp(_) { continue }
+    if solved is none { needed = others }
   }
 
   needed
@@ -68,6 +80,8 @@ pub fn Problem.message(self) -> Text {
       + limits.map(limit => "\n  line {limit.line}: {limit.text}").join("")
     :unlimited(name) => "`{name}` needs a lower and an upper limit, within 64 bits"
     :too_large(name, size) => "`{name}` could have a size of {size}, and at most 2^30 can be built"
+    :unsettled => "the limits leave room for a graph with more than 2^30 edges, which can't be "
+      + "built, and it can't be settled quickly whether one fits, so give tighter limits"
   }
 }
 

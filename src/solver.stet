@@ -20,19 +20,44 @@ pub data Constraint { smaller: Term, larger: Term }
 // A set of solutions, which is never empty.
 pub type Space { constraints: List<Constraint>, pub readonly lowest: List<i128> }
 
+// A search ran out of steps. It may have missed a solution, though only one past 2^30 edges.
+pub data GaveUp {}
+
 // Returns none if the constraints can't all hold.
 pub fn solve(number_count: Size, take constraints: List<Constraint>) -> Space? {
   lowest = try lowest_solution(constraints, List.filled(number_count, bottom))
   Space { constraints, lowest }
 }
 
+pub fn Space.find_highest(self, number: Size) -> i128 {
+  var low = @lowest[number], high = top
+  while low < high {
+    // With the cap, no steps are spent on values that are already ruled out.
+    var rest = copy self
+    rest.cap(number, high)
+
+    middle = high - (high - low) / 2
+    match rest.lowest_with(number, middle) {
+      some(found) => low = found[number]
+      none => high = middle - 1
+    }
+  }
+
+  low
+}
+
+// This, `raise` and `maximize` need a space whose graphs are capped within 2^30 edges.
 pub fn Space.highest(self, number: Size) -> i128 {
-  first_between(@lowest[number], top + 1, floor => @lowest_with(number, floor) is none) - 1
+  @find_highest(number) catch GaveUp(_) { panic("a search gave up within 2^30 edges") }
 }
 
 // Keeps the solutions in which the number is at least `floor`, which can't be above its highest.
 pub fn Space.raise(edit self, number: Size, floor: i128) {
-  @lowest = @lowest_with(number, floor) else panic("a number was raised above its highest value")
+  raised = @lowest_with(number, floor) catch GaveUp(_) {
+    panic("a search gave up within 2^30 edges")
+  }
+
+  @lowest = raised else panic("a number was raised above its highest value")
 }
 
 pub fn Space.maximize(edit self, number: Size) { @raise(number, @highest(number)) }
@@ -77,15 +102,15 @@ fn lowest_solution(constraints: [Constraint], take numbers: List<i128>) -> List<
   curved = constraints.filter(constraint => not constraint.is_linear())
 
   // A constraint on pairs that is mended 2^16 times is past 2^30 edges, where no graph can be
-  // built.
-  for _ in 0..=(curved.size << 16) {
+  // built. And 2^21 rounds, which take under a second, settle most ties up to 10^6 vertices.
+  for _ in 0..=max(curved.size << 16, 1 << 21) {
     numbers = try settle_linear(linear, numbers)
     raised = try mend_each(curved, copy numbers)
     if raised == numbers { return numbers }
     numbers = raised
   }
 
-  none
+  fail GaveUp {}
 }
 
 // As in Bellman-Ford, numbers that still rise after one round for each are on a cycle such as

@@ -48,10 +48,18 @@ test "agrees with trying every value" (count: Few) {
 
 test "a contradiction is found without counting through a huge range" {
   expect solve(2, [at_most(Term { ..n, offset: 1 }, m), at_most(m, n)]) is none
+}
 
+test "a contradiction among pairs is found within limits, and given up on without them" {
+  set_time_limit(120s)
   fewer_pairs = Term { ..pairs_of_n, offset: -1 }
-  expect solve(2, [at_most(Term { offset: 2 }, n), at_most(pairs_of_n, m), at_most(m, fewer_pairs)])
-    is none
+  endless: List<Constraint> = [
+    at_most(Term { offset: 2 }, n),
+    at_most(pairs_of_n, m),
+    at_most(m, fewer_pairs),
+  ]
+  expect solve(2, endless + [at_most(n, Term { offset: 1_000_000 })]) is none
+  expect solve(2, endless) fails GaveUp {}
 }
 
 test "choosing one number narrows the others" {
