@@ -1,30 +1,22 @@
 # Notes
 
 ## Open questions
-- SPEC.md names no judge. The manifest is plain JSON, and an input is one file that several groups
-  may list. SIO2's names (`abc1a.in`) tie a file to one group, so they would need copies.
-- SPEC.md doesn't say what "nearly sorted" means. Here it's that at most K items differ from the
-  item that sorting would put in their place.
-- Is it right that a `dag path` is always one chain? That gives the deepest dag, but never a path
-  whose edges point both ways. Any other `dag` has random directions, so a sparse one is shallow and
-  has many sources. A tree written as `parent child`, or a dag with one source, would need a shape.
-- Should `binary` give deep trees too? Alone, it always builds the balanced tree, so a group of
-  binary trees needs a `path` or `caterpillar` case to stop a solution that's slow on deep ones.
-- Should limits that no item can meet, such as `5 <= w <= 3`, always be refused? Today they're
-  accepted if the sequence may be empty, so a typo can leave a group with only the one-vertex tree.
-  Refusing them would also turn away some groups and cases that are meant to have no items.
+None.
 
 ## Rules that must always hold
 1. Every property that I ask for holds exactly: my trees are connected, and my simple graphs have no
    loops or repeated edges.
 2. A test is in every group whose limits it meets, and in no other.
 3. If I ask for something impossible, I'm told why, and nothing is written. If it's possible, I get it,
-   unless it may be too large to build. A search that gave up never counts as finding nothing.
+   unless it may be too large to build, or breaks rule 8. A search that gave up never counts as
+   finding nothing.
 4. No two input files are the same.
 5. Every group has tests at its limits, and the table lists only extremes that a test really reaches.
    It never gives a value as a group's largest when a larger one meets its limits.
 6. The same description and seed always give the same pack.
 7. I get a whole pack or none, and no file of mine is lost.
+8. Limits on items never silently leave a group or a case with only empty sequences. If its numbers
+   and shapes would let a sequence have an item, and no input has one there, it's impossible.
 
 ## Other rules
 - Numbers are signed 64-bit integers. In each group, every number and sequence needs a lower and an
@@ -32,6 +24,11 @@
   input has to fit in memory.
 - A graph has at least one vertex. A sequence may be empty, unless a limit forbids it, and then it
   meets every limit on its items.
+- Rule 8 counts the limits on every sequence's items. If `a` has length n and `b` has length n - 3,
+  then `a is distinct` with `1 <= a <= 3` is refused, as it leaves `b` no item.
+- A `binary` graph has a random shape only in the tests that a case's `count` asks for. Drawing that
+  shape changes nothing else in the test.
+- The manifest is plain JSON, and an input is one file, shared by its groups.
 - An extreme is what all of a group's limits allow together. With `n <= 100` and `m <= 10^6`, a simple
   graph's largest m is 4950, and that's not an error.
 - A graph that isn't `simple` may have repeated edges, and loops too unless a shape rules them out.
