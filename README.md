@@ -93,6 +93,10 @@ With `m > 4950` added to group 1 above, you get:
       line 15: n <= 100
       line 16: m > 4950
 
+Limits on items can also rule out a group, or a case within one. They do if its numbers and shapes
+would let some sequence have an item, but no input has one there, as with `5 <= w` and `w <= 3`. A
+sequence that the numbers already make empty, as `m = 0` does, may have such limits.
+
 Limits that allow a size above 2^30 are refused too. So are limits that leave room for a graph with
 more than 2^30 edges, if it can't be settled quickly whether one fits. That can happen when a
 `complete` graph's edges are tied to another graph's, as in `j = m+6`, with about 10^6 vertices or

@@ -55,6 +55,10 @@ fn SequenceDemand.add_shape(edit self, shape: sequences.Shape) {
   }
 }
 
+pub fn Demands.require_item(edit self, sequence: Size) {
+  @comparisons.push(at_most(constant(1), term(@sequences[sequence].slot.length)))
+}
+
 // Returns exactly the numbers for which some input meets the demands, or none if there are none.
 pub fn Demands.solve(self) -> Space? {
   constraints = @comparisons

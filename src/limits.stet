@@ -13,6 +13,14 @@ pub type Rule =
 // One line of the description. `1 <= n <= 9` has two rules.
 pub data Limit { line: Int, text: Text, rules: List<Rule> }
 
+// Returns the sequence whose items the rule limits from below or above, if it does.
+pub fn Rule.limited_sequence(self) -> Size? {
+  match self {
+    :items_at_least(sequence, _) | :items_at_most(sequence, _) => sequence
+    :at_most(_, _) | :sequence_is(_, _) | :graph_is(_, _) => none
+  }
+}
+
 // Judges an input by its contents alone, whatever it was built for.
 pub fn obeys(input: Input, rule: Rule) -> Bool {
   claim result == match rule {

@@ -124,3 +124,82 @@ test "whatever fails, there is a whole pack or none" with scenarios {
 test "two runs at once don't mix their packs" with scenarios {
   with_tool(() => check_concurrent("trees out", "counting out", busy: ["busy"]))
 }
+
+// Runs the tool once, on a description with this text.
+fn run_on(text: Str) -> CommandResult {
+  write_file("given", text)
+  run_command("given out")
+}
+
+fn printed(lines: [Str]) -> CommandResult { CommandResult { stdout: lines.join("\n") + "\n" } }
+
+fn refused(lines: [Str]) -> CommandResult {
+  CommandResult { exit_code: 1, stderr: "testpack: " + lines.join("\n") + "\n" }
+}
+
+// What follows this starts at line 9, in group 1.
+const weighted = "task t\ninput\n line n\n tree t vertices n weights w\n"
+  + "limits\n 1 <= n <= 1000\n 5 <= w <= 100\ngroup 1 points 40\n"
+
+const no_item_in = "no input meets all of these and has an item in"
+
+test "a group whose item limits clash is refused, unless it's meant to have no items"
+    with scenarios {
+  with_tool(() => {
+    expect run_on(weighted + " w <= 3\ngroup 2 points 60")
+      == refused(["group 1: {no_item_in} `w`:", "  line 7: 5 <= w <= 100", "  line 9: w <= 3"])
+    expect run_on(weighted + " w <= 3\n n = 1\ngroup 2 points 60") == printed([
+      "group 1 (40 points): 1 test",
+      "group 2 (60 points): 4 tests",
+      "wrote 4 inputs, and left out 4 repeats",
+    ])
+  })
+}
+
+test "a case whose item limits clash skips the group, or is refused" with scenarios {
+  with_tool(() => {
+    start = weighted + " w <= 10\ngroup 2 points 60\n"
+    reason = "{no_item_in} `w`:\n  line 9: w <= 10\n  line 12: w >= 50"
+    expect run_on(start + "case heavy groups 1\n w >= 50")
+      == refused(["case heavy in group 1: {reason}"])
+
+    nowhere = run_on(start + "case heavy\n w >= 500")
+    expect nowhere.exit_code == 1 and nowhere.stderr.contains("case heavy fits no group")
+
+    skipped = run_on(start + "case heavy\n w >= 50")
+    expect skipped.exit_code == 0
+    expect skipped.stdout.contains("without case heavy, as {reason.replace("\n", "\n  ")}\ngroup 2")
+  })
+}
+
+test "the refusal names a column whose own limits clash" with scenarios {
+  with_tool(() => {
+    start = "task t\ninput\n line q\n columns x y length q\n"
+      + "limits\n 0 <= q <= 100\n 1 <= x <= 10^9\n 1 <= y <= 10^9\ngroup 1 points 100\n"
+    expect run_on(start + " x <= 0\n y <= 0")
+      == refused(["group 1: {no_item_in} `x`:", "  line 7: 1 <= x <= 10^9", "  line 10: x <= 0"])
+    expect run_on(start + " y <= 0")
+      == refused(["group 1: {no_item_in} `y`:", "  line 8: 1 <= y <= 10^9", "  line 10: y <= 0"])
+  })
+}
+
+test "one sequence's item limits may not leave another empty" with scenarios {
+  with_tool(() => {
+    text = "task t\ninput\n line n\n sequence a length n\n sequence b length n - 3\n"
+      + "group 1 points 100\n n <= 9\n b = 1\n 1 <= a <= 3\n a is distinct"
+    expect run_on(text) == refused([
+      "group 1: {no_item_in} `b`:",
+      "  line 9: 1 <= a <= 3",
+      "  line 10: a is distinct",
+    ])
+  })
+}
+
+test "item limits that only some numbers can meet are accepted" with scenarios {
+  with_tool(() => {
+    text = "task t\ninput\n line n k\n sequence a length n\n"
+      + "limits\n 0 <= n <= 1\n k = n\n 1 <= a <= k\ngroup 1 points 100"
+    expect run_on(text)
+      == printed(["group 1 (100 points): 2 tests", "wrote 2 inputs, and left out 3 repeats"])
+  })
+}

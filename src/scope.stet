@@ -9,6 +9,7 @@ import ./solver { GaveUp, Space }
 
 pub type Problem =
   | conflict(List<Limit>)
+  | no_items(name: Text, clash: List<Limit>)
   | unlimited(name: Text)
   | too_large(name: Text, size: i128)
   | unsettled  // The solver gave up, so there may be an input that's too large, or none at all.
@@ -56,17 +57,51 @@ fn settle(layout: Layout, limits: [Limit]) -> Scope {
     if amount.number is some(number) { sizes.push_unique(number) }
   }
 
+  if find_item_clash(layout, limits, largest) is some(problem) { fail problem }
+
   Scope { limits, demands, smallest, largest, space, sizes }
+}
+
+// Looks for a sequence that's always empty, though the numbers and shapes would let it have an
+// item.
+fn find_item_clash(layout: Layout, limits: [Limit], largest: [Int]) -> Problem? {
+  numbers_and_shapes = limits.map(limit => {
+    Limit { ..limit, rules: limit.rules.filter(rule => rule.limited_sequence() is none) }
+  })
+
+  var first: Problem? = none
+  for sequence, slot in layout.sequences {
+    if slot.length.value(largest) > 0 { continue }
+    if not is_possible(layout, numbers_and_shapes, item_in: sequence) { continue }
+
+    // One column's limits empty those beside it too, so name the sequence whose own limits clash.
+    clash = narrow_conflict(layout, limits, item_in: sequence)
+    problem = Problem.no_items(slot.name, clash)
+    if clash.any(limit => limit.rules.any(rule => rule.limited_sequence() == sequence)) {
+      return problem
+    }
+
+    if first is none { first = problem }
+  }
+
+  first
+}
+
+// Returns whether some input meets the limits, and has an item in the sequence if one is given.
+fn is_possible(layout: Layout, limits: [Limit], item_in: Size?) -> Bool {
+  var demands = Demands(layout, limits)
+  if item_in is some(sequence) { demands.require_item(sequence) }
+  demands.solve() is not none
 }
 
 // Drops limits that can't all hold, until each one that's left is needed for the conflict. A
 // limit also stays if the solver gives up without it.
-fn narrow_conflict(layout: Layout, limits: [Limit]) -> List<Limit> {
+fn narrow_conflict(layout: Layout, limits: [Limit], item_in: Size? = none) -> List<Limit> {
   var needed = copy limits
   for at in reverse 0..limits.size {
     others = needed[..at] + needed[at + 1..]
-    solved = Demands(layout, others).solve() catch GaveUp(_) { continue }
-    if solved is none { needed = others }
+    is_needed = is_possible(layout, others, item_in) catch GaveUp(_) { true }
+    if not is_needed { needed = others }
   }
 
   needed
@@ -76,13 +111,18 @@ fn narrow_conflict(layout: Layout, limits: [Limit]) -> List<Limit> {
 pub fn Problem.message(self) -> Text {
   match self {
     :conflict([]) => "no input has the sizes that the input section gives"
-    :conflict(limits) => "no input meets all of these:"
-      + limits.map(limit => "\n  line {limit.line}: {limit.text}").join("")
+    :conflict(limits) => "no input meets all of these:{list_lines(limits)}"
+    :no_items(name, clash) =>
+      "no input meets all of these and has an item in `{name}`:{list_lines(clash)}"
     :unlimited(name) => "`{name}` needs a lower and an upper limit, within 64 bits"
     :too_large(name, size) => "`{name}` could have a size of {size}, and at most 2^30 can be built"
     :unsettled => "the limits leave room for a graph with more than 2^30 edges, which can't be "
       + "built, and it can't be settled quickly whether one fits, so give tighter limits"
   }
+}
+
+fn list_lines(limits: [Limit]) -> Text {
+  limits.map(limit => "\n  line {limit.line}: {limit.text}").join("")
 }
 
 // Makes every other size as large as it can be, then this number as small as they allow, and then

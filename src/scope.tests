@@ -35,8 +35,25 @@ test "random numbers avoid the gaps between complete graphs" (seed: Int) {
   expect m == n * (n - 1) / 2 and 1 <= k <= n <= 25
 }
 
-test "items with no possible value leave just the empty sequence" {
-  expect scope(["n <= 9", "m <= 10^9", "k = 0", "1 <= w < m", "w is distinct"]).largest == [9, 0, 0]
+const no_weights = "no input meets all of these and has an item in `w`:"
+
+test "item limits that leave just the empty sequence are refused" {
+  expect problem(["n <= 9", "m <= 10^9", "k = 0", "1 <= w < m", "w is distinct"])
+    == "{no_weights}\n  line 9: 1 <= w < m\n  line 10: w is distinct"
+  expect problem(["n <= 9", "m <= 9", "k = 0", "1 <= w <= k"])
+    == "{no_weights}\n  line 8: k = 0\n  line 9: 1 <= w <= k"
+  expect problem(["n <= 9", "m <= 9", "k = 0", "w >= 2", "w is permutation"])
+    == "{no_weights}\n  line 9: w >= 2\n  line 10: w is permutation"
+}
+
+test "a sequence that the numbers or the shapes make empty may have any item limits" {
+  found = scope(["n = 1", "m <= 9", "k = 0", "5 <= w <= 3", each("m <= k", "g is loopless")])
+  expect found.largest == [1, 0, 0]
+}
+
+test "item limits may be met for only some numbers" {
+  found = scope(["n = 1", "m <= 9", "0 <= k <= 5", "1 <= w <= k"])
+  expect found.smallest == [1, 0, 0] and found.largest == [1, 9, 5]
 }
 
 test "a conflict names only the lines that cause it" {

@@ -15,7 +15,19 @@ ALL_ITEMS = range(-1, 5)
 
 
 def allowed_by(limits):
-    """Returns each choice of numbers that some input has, and each sequence's possible items."""
+    """Returns each choice of numbers that some input has, and each sequence's possible items. There
+    are no choices if only the limits on items keep some sequence empty.
+    """
+    choices, items = inputs_of(limits)
+    empty = [name for name in SEQUENCES if not items[name]]
+    if choices and empty:
+        _, loose = inputs_of([limit for limit in limits if " is " in limit or not subject_of(limit)])
+        if any(loose[name] for name in empty):
+            return [], {}
+    return choices, items
+
+
+def inputs_of(limits):
     about = {
         name: tuple(limit for limit in limits if subject_of(limit) == name)
         for name in [None, *SEQUENCES, *GRAPHS]
