@@ -26,8 +26,7 @@ None.
   meets every limit on its items.
 - Rule 8 counts the limits on every sequence's items. If `a` has length n and `b` has length n - 3,
   then `a is distinct` with `1 <= a <= 3` is refused, as it leaves `b` no item.
-- A `binary` graph has a random shape only in the tests that a case's `count` asks for. Drawing that
-  shape changes nothing else in the test.
+- Drawing a binary tree's random shape changes nothing else in its test.
 - The manifest is plain JSON, and an input is one file, shared by its groups.
 - An extreme is what all of a group's limits allow together. With `n <= 100` and `m <= 10^6`, a simple
   graph's largest m is 4950, and that's not an error.

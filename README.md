@@ -82,6 +82,11 @@ default), and once at its largest. It skips a group that rules it out, and says 
 it's built for just those. If some numbers aren't sizes, each group and case also gets a full-size
 test in which they're random.
 
+In the tests that a case's `count` asks for, a `binary` graph has a random shape, unless it's also a
+`path`, `star` or `caterpillar`. Any binary tree can come up, and at 10^4 vertices its longest path
+usually has several hundred edges. In every other test, including a case's largest and its full-size
+test, such a graph is the balanced tree.
+
 Vertex labels, the order of edges and their directions are shuffled. A `dag`'s edges follow a random
 order of its vertices, except that a `dag path` is one long chain.
 
@@ -130,5 +135,7 @@ the program would stop and leave no pack.
   of all small inputs, and against the exact sizes of two complete graphs whose edges are tied.
 - That shuffling hides how paths, stars, caterpillars, binary and random trees are built, and the
   order and directions of a `dag`. These are statistical tests on fixed seeds.
+- Which tests get a random binary tree, how deep it is, and that each one of up to 10 vertices comes
+  up.
 - That a seed always gives the same pack.
 - Saving, with crashes, failing disks and two runs at once.

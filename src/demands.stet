@@ -1,7 +1,7 @@
 // Gathers what a list of limits asks of each part of an input, works out which numbers allow that,
 // and builds an input for such numbers.
 import random { Rng }
-import ./graph_builder
+import ./graph_builder { BinaryTree }
 import ./graphs
 import ./layout { Amount, GraphSlot, Input, Layout, SequenceSlot }
 import ./limits { Limit }
@@ -141,11 +141,17 @@ pub fn SequenceDemand.value_range(self, numbers: [Int]) -> (Int, Int)? {
 }
 
 // The numbers have to be one of the solutions, with sizes that can be built.
-pub fn Demands.build(self, edit rng: Rng, numbers: [Int], values: Values) -> Input {
+pub fn Demands.build(
+  self,
+  edit rng: Rng,
+  numbers: [Int],
+  values: Values,
+  binary_tree: BinaryTree,
+) -> Input {
   Input {
     numbers,
     sequences: @sequences.map(sequence => sequence.build(edit rng, numbers, values)),
-    graphs: @graphs.map(graph => graph.build(edit rng, numbers)),
+    graphs: @graphs.map(graph => graph.build(edit rng, numbers, binary_tree)),
   }
 }
 
@@ -163,8 +169,13 @@ fn SequenceDemand.build(self, edit rng: Rng, numbers: [Int], values: Values) -> 
   })
 }
 
-fn GraphDemand.build(self, edit rng: Rng, numbers: [Int]) -> graphs.Graph {
+fn GraphDemand.build(self, edit rng: Rng, numbers: [Int], binary_tree: BinaryTree) -> graphs.Graph {
   vertices = Int(@slot.vertices.value(numbers))
   edges = Int(@slot.edges.value(numbers))
-  graph_builder.build(edit rng, graph_builder.Request { vertices, edges, shapes: @shapes })
+  graph_builder.build(edit rng, graph_builder.Request {
+    vertices,
+    edges,
+    shapes: @shapes,
+    binary_tree,
+  })
 }

@@ -28,8 +28,10 @@ fn check_every_combination(layout: Layout, always: [Rule], rules: [Rule], all_in
     if not is_possible { continue }
 
     for values in Values.all {
-      input = demands.build(edit rng, [], values)
-      expect layout.fits(input) and limits.meets_all(input, [limit])
+      for binary_tree in BinaryTree.all {
+        input = demands.build(edit rng, [], values, binary_tree)
+        expect layout.fits(input) and limits.meets_all(input, [limit])
+      }
     }
   }
 }

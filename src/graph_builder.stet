@@ -5,7 +5,15 @@
 import random { Rng }
 import ./graphs { Count, Edge, Graph, Shape }
 
-pub data Request { vertices: Count, edges: Count, shapes: List<Shape> }
+// Which tree a `binary` graph is, if its other shapes leave that open.
+pub type BinaryTree = balanced | random
+
+pub data Request {
+  vertices: Count,
+  edges: Count,
+  shapes: List<Shape>,
+  binary_tree: BinaryTree = :balanced,
+}
 
 // The request has to be one that some graph meets.
 pub fn build(edit rng: Rng, request: Request) -> Graph {
@@ -54,7 +62,10 @@ fn Request.skeleton(self, edit rng: Rng) -> List<Edge> {
   } else if @shapes.has(:caterpillar) {
     caterpillar(edit rng, @vertices, is_binary: @shapes.has(:binary))
   } else if @shapes.has(:binary) {
-    tree(@vertices, vertex => (vertex - 1) / 2)
+    match @binary_tree {
+      :balanced => tree(@vertices, vertex => (vertex - 1) / 2)
+      :random => random_binary_tree(rng, @vertices)
+    }
   } else if @shapes.has(:tree) or @shapes.has(:connected) {
     // This is Aldous's algorithm, which makes all trees equally likely once they're relabelled.
     tree(@vertices, vertex => min(rng.below(@vertices), vertex - 1))
@@ -73,6 +84,22 @@ fn caterpillar(edit rng: Rng, vertices: Count, is_binary: Bool) -> List<Edge> {
   spine = vertices.ceil_div(2)
   tree(vertices, vertex => {
     if vertex < spine { vertex - 1 } else if is_binary { vertex - spine } else { rng.below(spine) }
+  })
+}
+
+// This is Aldous's algorithm with two places for a child at each vertex. Each vertex draws one of
+// the places that are still free. If that's not an earlier vertex's second place, it becomes the
+// first child of the vertex before it.
+fn random_binary_tree(source: Rng, vertices: Count) -> List<Edge> {
+  // The shape has its own stream, so that the rest of the input doesn't depend on it.
+  var ahead = copy source
+  var rng = random.new(ahead.next()), with_one_child = List<Int>()
+  tree(vertices, vertex => {
+    place = rng.below(2 * vertices - (vertex - 1))
+    if place < with_one_child.size { return with_one_child.swap_remove(place) }
+
+    with_one_child.push(vertex - 1)
+    vertex - 1
   })
 }
 

@@ -130,3 +130,39 @@ test "whatever the shapes, any edge may point either way that they allow" {
 }
 
 fn in_order(edges: [Edge]) -> List<Edge> { edges.sorted_by(edge => (edge.from, edge.to)) }
+
+fn random_binary(seed: Int, vertices: Count, shapes: [Shape]) -> Graph {
+  var rng = random.new(seed)
+  build(edit rng, Request { vertices, edges: vertices - 1, shapes, binary_tree: :random })
+}
+
+test "a random binary tree has its other shapes too" (seed: Int, vertices: Vertices) {
+  for shape in [Shape.dag, :simple, :path, :caterpillar] {
+    graph = random_binary(seed, vertices, [:binary, shape])
+    expect graph.has_shape(:binary) and graph.has_shape(shape)
+  }
+}
+
+// Writes the tree below a vertex as nested brackets, in a way that doesn't depend on its labels.
+fn outline(edges: [Edge], vertex: Int, parent: Int) -> Text {
+  children = edges
+    .filter(edge => edge.from == vertex or edge.to == vertex)
+    .map(edge => edge.from + edge.to - vertex)
+    .filter(other => other != parent)
+  "({children.map(child => outline(edges, child, vertex)).sorted().join("")})"
+}
+
+test "any tree with at most three edges at each vertex can come up" {
+  set_time_limit(120s)
+
+  // The numbers of such trees are OEIS A000672.
+  (vertices, count) =
+    each((1, 1), (2, 1), (3, 1), (4, 2), (5, 2), (6, 4), (7, 6), (8, 11), (9, 18), (10, 37))
+  var found = Set<Text>()
+  for seed in 0..3000 {
+    edges = random_binary(seed, vertices, [:binary]).edges
+    found.add(List.filled_by(vertices, root => outline(edges, root, root)).sorted()[0])
+  }
+
+  expect found.size == count
+}

@@ -2,6 +2,7 @@
 import random { Rng }
 import sha256
 import ./description { Case, Description, Group }
+import ./graph_builder { BinaryTree }
 import ./layout { Input, Layout }
 import ./limits { meets_all }
 import ./scope { Scope }
@@ -19,7 +20,14 @@ pub data GroupPlan {
 }
 
 // All that is needed to build one test.
-pub data Recipe { origin: Text, scope: Scope, numbers: List<Int>, values: Values, rng: Rng }
+pub data Recipe {
+  origin: Text,
+  scope: Scope,
+  numbers: List<Int>,
+  values: Values,
+  binary_tree: BinaryTree = :balanced,
+  rng: Rng,
+}
 
 // No limit of the task, the group or a case is dropped, and nor is a case that names the group.
 spec fn GroupPlan.follows(self, description: Description, group: Group) -> Bool {
@@ -94,7 +102,8 @@ pub fn GroupPlan.recipes(self, seed: Int) -> List<Recipe> {
   for planned in @cases {
     name = "case {planned.case.name}"
     for count in 1..=planned.case.count {
-      recipes.push(@random_recipe(seed, "{name}, random {count}", planned.scope))
+      recipe = @random_recipe(seed, "{name}, random {count}", planned.scope)
+      recipes.push(Recipe { ..recipe, binary_tree: :random })
     }
 
     if planned.scope.has_parameters() {
@@ -165,7 +174,7 @@ pub fn Recipe.build(self, layout: Layout) -> Input {
   claim result.numbers == @numbers
 
   var rng = copy @rng
-  input = @scope.demands.build(edit rng, @numbers, @values)
+  input = @scope.demands.build(edit rng, @numbers, @values, @binary_tree)
   if not layout.fits(input) or not meets_all(input, @scope.limits) {
     panic("a test breaks the limits that it was built for")
   }

@@ -185,3 +185,25 @@ test "a case isn't skipped on a search that gave up" {
     message: "case c in group 1: {scope.Problem.unsettled.message()}",
   }
 }
+
+test "a random binary tree changes nothing else in its test, and no other test" {
+  (shapes, is_open) = each(
+    ("binary", true),
+    ("binary dag", true),
+    ("binary path", false),
+    ("binary star", false),
+    ("binary caterpillar", false),
+    ("tree", false),
+  )
+  description = parser.parse(
+    "task t\ninput\n line n p\n tree t vertices n weights w\n tree u vertices n\n"
+      + "group 1 points 1\n 1 <= p <= n <= 500\n 1 <= w <= 9\n t is {shapes}\ncase c count 2"
+  )
+
+  for recipe in plan_groups(description)[0].recipes(0) {
+    input = recipe.build(description.layout)
+    balanced = Recipe { ..recipe, binary_tree: :balanced }.build(description.layout)
+    expect input.sequences == balanced.sequences and input.graphs[1] == balanced.graphs[1]
+    expect (input != balanced) == (is_open and recipe.origin.contains("random"))
+  }
+}
