@@ -105,7 +105,7 @@ sequence that the numbers already make empty, as `m = 0` does, may have such lim
 Limits that allow a size above 2^30 are refused too. So are limits that leave room for a graph with
 more than 2^30 edges, if it can't be settled quickly whether one fits. That can happen when a
 `complete` graph's edges are tied to another graph's, as in `j = m+6`, with about 10^6 vertices or
-more allowed. Give tighter limits: it never happens if each graph is limited to 2^30 edges.
+more allowed. It never happens if you state a limit of at most 2^30 for each graph's edges.
 
 ## What's proved, and what isn't
 

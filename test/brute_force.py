@@ -21,7 +21,8 @@ def allowed_by(limits):
     choices, items = inputs_of(limits)
     empty = [name for name in SEQUENCES if not items[name]]
     if choices and empty:
-        _, loose = inputs_of([limit for limit in limits if " is " in limit or not subject_of(limit)])
+        numbers_and_shapes = [limit for limit in limits if " is " in limit or not subject_of(limit)]
+        _, loose = inputs_of(numbers_and_shapes)
         if any(loose[name] for name in empty):
             return [], {}
     return choices, items
