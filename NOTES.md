@@ -6,17 +6,23 @@ None.
 ## Rules that must always hold
 1. Every property that I ask for holds exactly: my trees are connected, and my simple graphs have no
    loops or repeated edges.
-2. A test is in every group whose limits it meets, and in no other.
+2. A test is in every group whose limits it meets, and in no other. It meets a comparison of two
+   sequences only if every one of its rows does.
 3. If I ask for something impossible, I'm told why, and nothing is written. If it's possible, I get it,
-   unless it may be too large to build, or breaks rule 8. A search that gave up never counts as
+   unless it may be too large to build, or breaks rule 8 or 9. A search that gave up never counts as
    finding nothing.
 4. No two input files are the same.
 5. Every group has tests at its limits, and the table lists only extremes that a test really reaches.
-   It never gives a value as a group's largest when a larger one meets its limits.
-6. The same description and seed always give the same pack.
+   Each one, of a number, an item or a difference, is the true one: no input of the group goes past it.
+6. The same description and seed always give the same pack. One that was accepted before sequences
+   could be compared gives the pack that it gave then, byte for byte.
 7. I get a whole pack or none, and no file of mine is lost.
 8. Limits on items never silently leave a group or a case with only empty sequences. If its numbers
    and shapes would let a sequence have an item, and no input has one there, it's impossible.
+   Comparisons of sequences count as limits on items.
+9. Among sequences that comparisons tie together, one may have any shapes, or several may be just
+   `sorted`. Any other mix is refused as "not supported". It's never called impossible, and never
+   skips a case.
 
 ## Other rules
 - Numbers are signed 64-bit integers. In each group, every number and sequence needs a lower and an
@@ -26,6 +32,11 @@ None.
   meets every limit on its items.
 - Rule 8 counts the limits on every sequence's items. If `a` has length n and `b` has length n - 3,
   then `a is distinct` with `1 <= a <= 3` is refused, as it leaves `b` no item.
+- A sequence can't be compared with itself. Lengths are the same if they're the same amount: a tree's
+  weights match `length n-1`, but `length n` never matches `length q`, even with `n = q`.
+- In a chain, only neighbours are compared directly, so `x < y < z` has no rows for `z-x`. Pairs come
+  in the order that their sequences were declared. A difference may need more than 64 bits.
+- A mix of shapes that isn't supported is refused even if the case's other limits rule the group out.
 - Drawing a binary tree's random shape changes nothing else in its test.
 - The manifest is plain JSON, and an input is one file, shared by its groups.
 - An extreme is what all of a group's limits allow together. With `n <= 100` and `m <= 10^6`, a simple
