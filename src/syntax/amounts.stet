@@ -5,6 +5,9 @@ import /src/layout { Amount, Layout }
 pub const name_chars = ascii_set_where(c => c is 'a'..='z' | 'A'..='Z' | '0'..='9' | '_')
 const digits = ascii_set("0123456789_")
 
+// One side of a limit. A sequence stands for each of its items, plus the offset.
+pub type Operand = amount(Amount) | items(sequence: Size, offset: Int)
+
 pub fn is_at_name(edit line: Scanner) -> Bool {
   line.skip_to_token() is some(byte) and byte.is_letter()
 }
@@ -20,6 +23,16 @@ pub fn expect_keyword(edit line: Scanner, keyword: Str) {
 
 pub fn read_amount(edit line: Scanner, layout: Layout) -> Amount {
   read_sum(edit line, layout.numbers, is_constant: false)
+}
+
+pub fn read_operand(edit line: Scanner, layout: Layout) -> Operand {
+  names = layout.numbers + layout.sequences.map(slot => slot.name)
+  sum = read_sum(edit line, names, is_constant: false)
+  if sum.number is some(at) and at >= layout.numbers.size {
+    return :items(at - layout.numbers.size, sum.offset)
+  }
+
+  :amount(sum)
 }
 
 pub fn read_constant(edit line: Scanner) -> Int {
@@ -51,8 +64,8 @@ pub fn read_count(edit line: Scanner) -> Size {
   Size.of(read_constant(edit line)) else fail line.error("expected a number from 0 to 2^56")
 }
 
-pub fn shifted(line: Scanner, amount: Amount, change: Int) -> Amount {
-  Amount { ..amount, offset: amount.offset.checked_add(change) else fail too_large(line) }
+pub fn shifted(line: Scanner, amount: Amount, change: i128) -> Amount {
+  Amount { ..amount, offset: Int.of(change + amount.offset) else fail too_large(line) }
 }
 
 fn read_product(edit line: Scanner, is_constant: Bool) -> i128 {

@@ -4,9 +4,7 @@ import /src/graphs
 import /src/layout { Amount, Layout }
 import /src/limits { Rule }
 import /src/sequences
-import ./amounts { name_chars, read_name }
-
-type Operand = amount(Amount) | items(sequence: Size)
+import ./amounts { Operand, name_chars, read_name, read_operand }
 
 pub fn read_rules(edit line: Scanner, layout: Layout) -> List<Rule> {
   var ahead = line
@@ -67,23 +65,14 @@ fn read_comparisons(edit line: Scanner, layout: Layout) -> List<Rule> {
   }
 }
 
-fn read_operand(edit line: Scanner, layout: Layout) -> Operand {
-  var ahead = line
-  if layout.find_sequence(ahead.eat_word(name_chars)) is some(sequence) {
-    line = ahead
-    return :items(sequence)
-  }
-
-  :amount(amounts.read_amount(edit line, layout))
-}
-
 // Returns the rule that `smaller + gap <= larger`.
-fn ordered(line: Scanner, smaller: Operand, larger: Operand, gap: Int) -> Rule {
+fn ordered(line: Scanner, smaller: Operand, larger: Operand, gap: i128) -> Rule {
   match (smaller, larger) {
     (:amount(low), :amount(high)) => :at_most(amounts.shifted(line, low, gap), high)
-    (:items(sequence), :amount(high)) => :items_at_most(sequence, amounts.shifted(line, high, -gap))
-    (:amount(low), :items(sequence)) if low.number is none =>
-      :items_at_least(sequence, amounts.shifted(line, low, gap).offset)
+    (:items(sequence, offset), :amount(high)) =>
+      :items_at_most(sequence, amounts.shifted(line, high, -gap - offset))
+    (:amount(low), :items(sequence, offset)) if low.number is none =>
+      :items_at_least(sequence, amounts.shifted(line, low, gap - offset).offset)
     else => fail line.error("the lower limit of a sequence's items has to be a constant")
   }
 }

@@ -25,6 +25,16 @@ test "comparisons" {
   expect rules("n = 5") == [:at_most(n, five), :at_most(five, n)]
 }
 
+test "a sequence's name may have a constant added or subtracted" {
+  expect rules(each("a+5 <= n", "5 + a <= n", "n > a + 2*2", "a + 6 <= n + 1")) == rules("a <= n-5")
+  expect rules(each("1 <= a-2", "a + 1 > 3")) == rules("3 <= a")
+  expect rules("a - 10^3 = 1") == rules("a = 1001")
+  expect rules("a - 2^63 < 0") == rules("a <= 2^63-1")
+  expect mistake(each("a + n <= 5", "2*a <= 5", "1 - a <= 5")).starts_with("an amount is")
+  expect mistake("a - 1 <= 2^63-1").contains("64-bit")
+  expect mistake("n <= a + 1").contains("has to be a constant")
+}
+
 test "shapes" {
   expect rules("g is simple connected") == [:graph_is(0, :simple), :graph_is(0, :connected)]
   expect rules("a is nearly_sorted 3 distinct")
