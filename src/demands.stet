@@ -8,11 +8,15 @@ import ./limits { Limit }
 import ./sequence_builder { Values }
 import ./sequences
 import ./solver { Constraint, Curve, Space, Term }
+import ./ties { Comparison, Tie }
+
+// Says that `item + gap <= amount`. The gap comes from the comparisons that carried the limit here.
+pub data High { amount: Amount, gap: i128 = 0 }
 
 pub data SequenceDemand {
   slot: SequenceSlot,
-  lows: List<Int> = [],
-  highs: List<Amount> = [],
+  lows: List<i128> = [],
+  highs: List<High> = [],
   shapes: List<sequences.Shape> = [],
 }
 
@@ -22,6 +26,7 @@ pub data Demands {
   numbers: List<Text>,
   comparisons: List<Constraint> = [],
   sequences: List<SequenceDemand>,
+  ties: List<Tie> = [],
   graphs: List<GraphDemand>,
 }
 
@@ -32,17 +37,40 @@ pub fn Demands.new(layout: Layout, limits: [Limit]) -> Demands {
     graphs: layout.graphs.map(slot => GraphDemand { slot }),
   }
 
+  var compared = List<Comparison>()
   for rule in limits.flat_map(limit => limit.rules) {
     match rule {
       :at_most(smaller, larger) => demands.comparisons.push(at_most(term(smaller), term(larger)))
       :items_at_least(sequence, low) => demands.sequences[sequence].lows.push(low)
-      :items_at_most(sequence, high) => demands.sequences[sequence].highs.push(high)
+      :items_at_most(sequence, amount) => demands.sequences[sequence].highs.push(High { amount })
+      :items_compared(comparison) => compared.push(comparison)
       :sequence_is(sequence, shape) => demands.sequences[sequence].add_shape(shape)
       :graph_is(graph, shape) => demands.graphs[graph].shapes.push(shape)
     }
   }
 
+  for tie in ties.find(compared) { demands.add_tie(tie) }
   demands
+}
+
+// Carries limits through the tie. After that, any item within one sequence's limits is part of some
+// row, so each sequence can be solved for as if it stood alone.
+fn Demands.add_tie(edit self, tie: Tie) {
+  stated = tie.sequences.map(sequence => @sequences[sequence])
+  for from, smaller in tie.sequences {
+    for to, larger in tie.sequences {
+      if from != to and tie.gap(from, to) is some(gap) {
+        for low in stated[from].lows { @sequences[larger].lows.push(low + gap) }
+        for high in stated[to].highs { @sequences[smaller].highs.push(High { ..high, gap }) }
+      }
+    }
+  }
+
+  if tie.is_contradictory {
+    @comparisons.push(at_most(term(stated[0].slot.length), constant(0)))
+  }
+
+  @ties.push(tie)
 }
 
 // A permutation is just distinct items from 1 to its length.
@@ -51,7 +79,7 @@ fn SequenceDemand.add_shape(edit self, shape: sequences.Shape) {
   if shape is :permutation {
     @shapes.push(:distinct)
     @lows.push(1)
-    @highs.push(@slot.length)
+    @highs.push(High { amount: @slot.length })
   }
 }
 
@@ -75,7 +103,9 @@ fn SequenceDemand.constraints(self) -> List<Constraint> {
   if @lows.max() is some(low) {
     values_needed = if is_distinct { length } else { term(@slot.length, curve: :at_most_one) }
     for high in @highs {
-      constraints.push(at_most(values_needed, term(high, 1 - i128(low), :at_least_zero)))
+      constraints.push(
+        at_most(values_needed, term(high.amount, 1 - low - high.gap, :at_least_zero))
+      )
     }
   }
 
@@ -134,10 +164,20 @@ fn at_most(smaller: Term, larger: Term) -> Constraint { Constraint { smaller, la
 
 fn equal(one: Term, other: Term) -> List<Constraint> { [at_most(one, other), at_most(other, one)] }
 
-// Returns the lowest and the highest value that an item may have, or none if one is unlimited.
+fn High.value(self, numbers: [Int]) -> i128 { @amount.value(numbers) - @gap }
+
+// Returns whether the items have a lower and an upper limit, within 64 bits. A limit that's only
+// carried past the far end of Int counts, and leaves no room for an item.
+pub fn SequenceDemand.is_limited(self, numbers: [Int]) -> Bool {
+  @lows.any(low => low >= Int.min_value())
+    and @highs.any(high => high.value(numbers) <= Int.max_value())
+    and @highs.all(high => high.amount.value(numbers) >= Int.min_value())
+}
+
+// Returns the lowest and the highest value that an item may have, or none if one isn't an Int.
 pub fn SequenceDemand.value_range(self, numbers: [Int]) -> (Int, Int)? {
-  high = try @highs.map(amount => amount.value(numbers)).min()
-  (try @lows.max(), try Int.of(high))
+  high = try @highs.map(limit => limit.value(numbers)).min()
+  (try Int.of(try @lows.max()), try Int.of(high))
 }
 
 // The numbers have to be one of the solutions, with sizes that can be built.

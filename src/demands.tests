@@ -87,3 +87,20 @@ test "a sequence is refused only if there is none" {
     inputs,
   )
 }
+
+test "limits carry through comparisons, to items and on to numbers" {
+  n = Amount { number: 0 }
+  layout = Layout {
+    numbers: ["n"],
+    sequences: ["l", "r"].map(name => SequenceSlot { name, length: Amount { offset: 1 } }),
+  }
+
+  rules: List<Rule> = [
+    :items_at_least(0, 1),
+    :items_compared(Comparison { smaller: 0, larger: 1, gap: 1 }),
+    :items_at_most(1, n),
+  ]
+  demands = Demands(layout, [Limit { line: 1, text: "1 <= l < r <= n", rules }])
+  expect demands.sequences.filter_map(sequence => sequence.value_range([9])) == [(1, 8), (2, 9)]
+  expect demands.solve() is some(space) and space.lowest == [2]
+}

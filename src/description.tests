@@ -1,5 +1,6 @@
 import ./layout { Amount }
 import ./limits { Rule }
+import ./ties { Comparison }
 
 const n = Amount { number: 0 }
 
@@ -31,3 +32,16 @@ test "one broken rule keeps a test out of a group" {
 }
 
 test "a test that breaks the task's limits is in no group" { expect groups_of([0, 1]).is_empty() }
+
+test "one row that breaks a comparison keeps a test out of a group" {
+  gaps: List<i128> = [0, 1, i128(1) << 63]
+  description = Description {
+    groups: gaps.map(gap => group([:items_compared(Comparison { smaller: 0, larger: 1, gap })])),
+  }
+
+  expect description.groups_of(Input { sequences: [[5, 1, 3], [6, 2, 9]] }) == [0, 1]
+  expect description.groups_of(Input { sequences: [[5, 1, 3], [6, 2, 3]] }) == [0]
+  expect description.groups_of(Input { sequences: [[5, 1, 3], [4, 2, 9]] }).is_empty()
+  expect description.groups_of(Input { sequences: [[], []] }) == [0, 1, 2]
+  expect description.groups_of(Input { sequences: [[-1], [Int.max_value()]] }) == [0, 1, 2]
+}

@@ -34,6 +34,11 @@ pub fn Amount.value(self, numbers: [Int]) -> i128 {
   if @number is some(number) { i128(numbers[number]) + @offset } else { @offset }
 }
 
+// Returns by how much the item of sequence `to` is above that of `from`, in one row.
+pub fn Input.difference(self, from: Size, to: Size, row: Size) -> i128 {
+  i128(@sequences[to][row]) - @sequences[from][row]
+}
+
 pub fn Layout.find_sequence(self, name: Str) -> Size? {
   @sequences.find_where(slot => slot.name == name)
 }

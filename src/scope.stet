@@ -47,7 +47,7 @@ fn settle(layout: Layout, limits: [Limit]) -> Scope {
   }
 
   for sequence in demands.sequences {
-    if sequence.value_range(largest) is none { fail Problem.unlimited(sequence.slot.name) }
+    if not sequence.is_limited(largest) { fail Problem.unlimited(sequence.slot.name) }
   }
 
   var sizes = List<Size>()
@@ -66,7 +66,7 @@ fn settle(layout: Layout, limits: [Limit]) -> Scope {
 // item.
 fn find_item_clash(layout: Layout, limits: [Limit], largest: [Int]) -> Problem? {
   numbers_and_shapes = limits.map(limit => {
-    Limit { ..limit, rules: limit.rules.filter(rule => rule.limited_sequence() is none) }
+    Limit { ..limit, rules: limit.rules.filter(rule => rule.limited_sequences().is_empty()) }
   })
 
   var first: Problem? = none
@@ -77,7 +77,7 @@ fn find_item_clash(layout: Layout, limits: [Limit], largest: [Int]) -> Problem? 
     // One column's limits empty those beside it too, so name the sequence whose own limits clash.
     clash = narrow_conflict(layout, limits, item_in: sequence)
     problem = Problem.no_items(slot.name, clash)
-    if clash.any(limit => limit.rules.any(rule => rule.limited_sequence() == sequence)) {
+    if clash.any(limit => limit.rules.any(rule => rule.limited_sequences().has(sequence))) {
       return problem
     }
 
