@@ -66,3 +66,21 @@ pub fn Tie.add(edit self, comparison: Comparison) {
     }
   }
 }
+
+// Lists each column by itself, and then the sets of columns that hold each other close, as l and r
+// do in l <= r <= l+10. The closest are joined first.
+pub fn Tie.clusters(self) -> List<List<Size>> {
+  var pairs = List<(i128, Size, Size)>()
+  for one in 0..@sequences.size {
+    for other in 0..one {
+      if @gap(one, other) is some(forth) and @gap(other, one) is some(back) {
+        pairs.push((-back - forth, one, other))
+      }
+    }
+  }
+
+  var clusters = List<List<Size>>(), sets = List<List<Size>>()
+  for column in 0..@sequences.size { clusters.push([column]) }
+  for (_, one, other) in pairs.sorted() { clusters.push_unique(join(edit sets, one, other)) }
+  clusters
+}

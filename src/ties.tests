@@ -17,3 +17,8 @@ test "a cycle is contradictory just if its gaps add up to more than 0" {
   back = each(-4..=0)
   expect tied([(0, 1, 1), (1, 2, 1), (2, 0, back)])[0].is_contradictory == (back > -2)
 }
+
+test "columns cluster only if their difference is limited both ways, and the closest first" {
+  tie = tied([(0, 1, 0), (1, 0, -1000), (1, 2, 5), (2, 1, -5), (2, 3, 0)])[0]
+  expect tie.clusters() == [[0], [1], [2], [3], [1, 2], [0, 1, 2]]
+}

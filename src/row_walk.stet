@@ -1,0 +1,74 @@
+// Draws random rows, with each row of a space about as likely as any other.
+//
+// Drawing one item after another would favour an end, and trying until a row fits could take
+// forever. So this takes a random walk among the rows, known as Gibbs sampling. A move slides some
+// columns to any place that the others leave them. Columns that hold each other close also slide
+// together, since alone they could only creep.
+import random { Rng }
+import ./draws
+import ./rows { Row, RowSpace }
+import ./ties { Comparison }
+
+// This many moves take about 50 ms. A walk makes more only to move every column for every row.
+const move_budget = 1 << 21
+
+// Columns that slide together, with the comparisons that stop them on the way down and up.
+data Move { columns: List<Size>, floors: List<Comparison>, ceilings: List<Comparison> }
+
+type Walk { space: RowSpace, moves: List<Move> }
+
+// A row may resemble the one before it, so their order isn't random.
+pub fn draw(edit rng: Rng, space: RowSpace, count: Size) -> List<Row> {
+  walk = Walk(space)
+  var row = space.middle()
+  walk.stir(edit rng, edit row, among: 1)
+  List.filled_by(count, _ => {
+    walk.stir(edit rng, edit row, among: count)
+    row
+  })
+}
+
+fn Walk.new(space: RowSpace) -> Walk {
+  moves = space.tie.clusters().map(columns => {
+    crossing = space.tie.comparisons.filter(comparison => {
+      columns.has(comparison.smaller) != columns.has(comparison.larger)
+    })
+
+    Move {
+      columns,
+      floors: crossing.filter(comparison => columns.has(comparison.larger)),
+      ceilings: crossing.filter(comparison => columns.has(comparison.smaller)),
+    }
+  })
+
+  Walk { space, moves }
+}
+
+// Walks until the row has forgotten where it started, which for a chain of k columns takes about
+// k^2 rounds, or until it has used its share of a budget that's divided `among` some rows.
+fn Walk.stir(self, edit rng: Rng, edit row: Row, among: Size) {
+  rounds = min(4 * row.size * row.size, move_budget.ceil_div(among * @moves.size))
+  for _ in 0..rounds {
+    for move in @moves { move.make(edit rng, @space, edit row) }
+  }
+}
+
+fn Move.make(self, edit rng: Rng, space: RowSpace, edit row: Row) {
+  var down = i128.max_value(), up = i128.max_value()
+  for column in @columns {
+    down = min(down, i128(row[column]) - space.lowest[column])
+    up = min(up, i128(space.highest[column]) - row[column])
+  }
+
+  for comparison in @floors { down = min(down, slack(row, comparison)) }
+  for comparison in @ceilings { up = min(up, slack(row, comparison)) }
+
+  // The distance may not fit in an Int, so draw where the first column lands.
+  first: i128 = row[@columns[0]]
+  distance = draws.between(edit rng, Int(first - down), Int(first + up)) - first
+  for column in @columns { row[column] = Int(row[column] + distance) }
+}
+
+fn slack(row: Row, comparison: Comparison) -> i128 {
+  i128(row[comparison.larger]) - row[comparison.smaller] - comparison.gap
+}
