@@ -5,9 +5,11 @@ import ./graph_builder { BinaryTree }
 import ./graphs
 import ./layout { Amount, GraphSlot, Input, Layout, SequenceSlot }
 import ./limits { Limit }
+import ./rows { RowSpace }
 import ./sequence_builder { Values }
 import ./sequences
 import ./solver { Constraint, Curve, Space, Term }
+import ./tie_builder
 import ./ties { Comparison, Tie }
 
 // Says that `item + gap <= amount`. The gap comes from the comparisons that carried the limit here.
@@ -188,11 +190,44 @@ pub fn Demands.build(
   values: Values,
   binary_tree: BinaryTree,
 ) -> Input {
-  Input {
-    numbers,
-    sequences: @sequences.map(sequence => sequence.build(edit rng, numbers, values)),
-    graphs: @graphs.map(graph => graph.build(edit rng, numbers, binary_tree)),
+  var input = Input { numbers, sequences: List.filled(@sequences.size, List<Int>()) }
+  for at, sequence in @sequences {
+    if @tie_of(at) is none {
+      input.sequences[at] = sequence.build(edit rng, numbers, values)
+    }
   }
+
+  for tie in @ties {
+    request = @tie_request(tie, numbers, values) else continue
+    rows = tie_builder.build(edit rng, request)
+    for column, at in tie.sequences { input.sequences[at] = rows.map(row => row[column]) }
+  }
+
+  input.graphs = @graphs.map(graph => graph.build(edit rng, numbers, binary_tree))
+  input
+}
+
+fn Demands.tie_of(self, sequence: Size) -> read Tie? {
+  @ties.first_where(tie => tie.sequences.has(sequence))
+}
+
+// Returns none if these numbers leave the tie no rows.
+fn Demands.tie_request(self, tie: Tie, numbers: [Int], values: Values) -> tie_builder.Request? {
+  columns = tie.sequences.map(sequence => @sequences[sequence])
+  length = Int(columns[0].slot.length.value(numbers))
+  if length == 0 { return none }
+
+  ranges = columns.map(column => {
+    column.value_range(numbers) else panic("a sequence without limits was built")
+  })
+
+  space = RowSpace {
+    tie,
+    lowest: ranges.map(range => range.0),
+    highest: ranges.map(range => range.1),
+  }
+
+  tie_builder.Request { length, space, shapes: columns.map(column => column.shapes), values }
 }
 
 fn SequenceDemand.build(self, edit rng: Rng, numbers: [Int], values: Values) -> List<Int> {

@@ -104,3 +104,34 @@ test "limits carry through comparisons, to items and on to numbers" {
   expect demands.sequences.filter_map(sequence => sequence.value_range([9])) == [(1, 8), (2, 9)]
   expect demands.solve() is some(space) and space.lowest == [2]
 }
+
+// Tries every combination of some comparisons and these shapes, on two columns with items in 0..=3.
+fn check_pair(length: Size, shapes: [Rule]) {
+  columns = all_lists(length, 4, is_sorted: false)
+  inputs = columns.flat_map(first => columns.map(second => Input { sequences: [first, second] }))
+  slots = ["l", "r"].map(name => SequenceSlot { name, length: Amount { offset: length } })
+
+  var always = List<Rule>(), rules = copy shapes
+  for smaller in 0..2 {
+    always.append([:items_at_least(smaller, 0), :items_at_most(smaller, Amount { offset: 3 })])
+    for gap in -1..=1 {
+      rules.push(:items_compared(Comparison { smaller, larger: 1 - smaller, gap: gap + smaller }))
+    }
+  }
+
+  check_every_combination(Layout { sequences: slots }, always, rules, inputs)
+}
+
+test "a pair in which one has shapes is refused only if there is none" {
+  set_time_limit(120s)
+  shapes: List<sequences.Shape> = [
+    :sorted,
+    :reversed,
+    :constant,
+    :distinct,
+    :permutation,
+    :nearly_sorted(2),
+  ]
+  shaped = each(0..2)
+  check_pair(each(0..=3), shapes.map(shape => Rule.sequence_is(shaped, shape)))
+}

@@ -19,7 +19,7 @@ type Walk { space: RowSpace, moves: List<Move> }
 
 // A row may resemble the one before it, so their order isn't random.
 pub fn draw(edit rng: Rng, space: RowSpace, count: Size) -> List<Row> {
-  walk = Walk(space)
+  walk = Walk(space, held: [])
   var row = space.middle()
   walk.stir(edit rng, edit row, among: 1)
   List.filled_by(count, _ => {
@@ -28,8 +28,25 @@ pub fn draw(edit rng: Rng, space: RowSpace, count: Size) -> List<Row> {
   })
 }
 
-fn Walk.new(space: RowSpace) -> Walk {
-  moves = space.tie.clusters().map(columns => {
+// Draws a row for each of these items of the given column.
+pub fn draw_with(edit rng: Rng, space: RowSpace, given: Size, items: [Int]) -> List<Row> {
+  walk = Walk(space, held: [given])
+  var row = space.middle()
+  space.slide(edit row, given, items.min() else return [])
+  walk.stir(edit rng, edit row, among: 1)
+
+  // In rising order, each row is a good start for the next.
+  items.sorted().map(item => {
+    space.slide(edit row, given, item)
+    walk.stir(edit rng, edit row, among: items.size)
+    row
+  })
+}
+
+// Some column has to be left free to move.
+fn Walk.new(space: RowSpace, held: [Size]) -> Walk {
+  free = space.tie.clusters().filter(columns => not columns.any(column => held.has(column)))
+  moves = free.map(columns => {
     crossing = space.tie.comparisons.filter(comparison => {
       columns.has(comparison.smaller) != columns.has(comparison.larger)
     })

@@ -11,3 +11,27 @@ pub data RowSpace { tie: Tie, lowest: Row, highest: Row }
 pub fn RowSpace.middle(self) -> Row {
   List.filled_by(@lowest.size, column => Int((i128(@lowest[column]) + @highest[column]) >> 1))
 }
+
+// Returns the lowest row that has this item in the given column.
+pub fn RowSpace.lowest_with(self, given: Size, item: Int) -> Row {
+  List.filled_by(@lowest.size, column => {
+    gap = @tie.gap(given, column) else return @lowest[column]
+    Int(max(item + gap, @lowest[column]))
+  })
+}
+
+pub fn RowSpace.highest_with(self, given: Size, item: Int) -> Row {
+  List.filled_by(@highest.size, column => {
+    gap = @tie.gap(column, given) else return @highest[column]
+    Int(min(item - gap, @highest[column]))
+  })
+}
+
+// Slides a whole row until it has this item in the given column. Other items stop at their limits,
+// which keeps the comparisons true, since the minimum and the maximum of two rows are rows too.
+pub fn RowSpace.slide(self, edit row: Row, given: Size, item: Int) {
+  distance = i128(item) - row[given]
+  for column in 0..row.size {
+    row[column] = Int((row[column] + distance).clamp(@lowest[column], @highest[column]))
+  }
+}

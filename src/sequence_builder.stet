@@ -19,16 +19,21 @@ pub fn build(edit rng: Rng, request: Request) -> List<Int> {
   if request.length == 0 { return [] }
 
   var items = request.draw_sorted(edit rng)
-  if request.shapes.has(:sorted) { return items }
-  if request.shapes.has(:reversed) { return items.reversed() }
+  request.arrange(edit rng, edit items)
+  items
+}
 
-  if request.most_misplaced() is some(most) {
+// Takes sorted items, or rows that are sorted by them, to a random order that the shapes allow.
+pub fn Request.arrange<T>(self, edit rng: Rng, edit items: [T]) {
+  if @shapes.has(:sorted) { return }
+
+  if @shapes.has(:reversed) {
+    items.reverse()
+  } else if @most_misplaced() is some(most) {
     misplace(edit rng, edit items, min(most, items.size))
   } else {
     rng.shuffle(edit items)
   }
-
-  items
 }
 
 fn Request.draw_sorted(self, edit rng: Rng) -> List<Int> {
@@ -58,10 +63,12 @@ fn Request.value_range(self) -> (Int, Int) {
   }
 }
 
-fn Request.must_be_distinct(self) -> Bool { @shapes.has(:distinct) or @shapes.has(:permutation) }
+pub fn Request.must_be_distinct(self) -> Bool {
+  @shapes.has(:distinct) or @shapes.has(:permutation)
+}
 
 // Equal items are the one way that always works to be reversed and still sorted, or nearly so.
-fn Request.must_be_constant(self) -> Bool {
+pub fn Request.must_be_constant(self) -> Bool {
   is_rising = @shapes.has(:sorted) or @most_misplaced() is not none
   not @must_be_distinct() and (@shapes.has(:constant) or (@shapes.has(:reversed) and is_rising))
 }
@@ -71,7 +78,7 @@ fn Request.most_misplaced(self) -> Size? {
 }
 
 // Moves the items at `count` random places around one cycle.
-fn misplace(edit rng: Rng, edit items: [Int], count: Size) {
+fn misplace<T>(edit rng: Rng, edit items: [T], count: Size) {
   var places = draws.different(edit rng, 0, items.size - 1, count)
   rng.shuffle(edit places)
   for at in 1..places.size { items.swap(places[at - 1], places[at]) }
