@@ -135,3 +135,7 @@ test "a pair in which one has shapes is refused only if there is none" {
   shaped = each(0..2)
   check_pair(each(0..=3), shapes.map(shape => Rule.sequence_is(shaped, shape)))
 }
+
+test "a pair of sorted sequences is refused only if there is none" {
+  check_pair(each(0..=3), [:sequence_is(0, :sorted), :sequence_is(1, :sorted)])
+}

@@ -43,7 +43,15 @@ pub fn draw_with(edit rng: Rng, space: RowSpace, given: Size, items: [Int]) -> L
   })
 }
 
-// Some column has to be left free to move.
+// Draws each row's items again, apart from those of the held columns.
+pub fn redraw(edit rng: Rng, space: RowSpace, held: [Size], edit rows: [Row]) {
+  walk = Walk(space, held)
+  if walk.moves.is_empty() { return }
+
+  count = rows.size
+  for edit row in rows { walk.stir(edit rng, edit row, among: count) }
+}
+
 fn Walk.new(space: RowSpace, held: [Size]) -> Walk {
   free = space.tie.clusters().filter(columns => not columns.any(column => held.has(column)))
   moves = free.map(columns => {

@@ -13,7 +13,8 @@ pub data Request {
   values: Values,
 }
 
-// The request has to be one that some rows meet, and at most one column may have shapes.
+// The request has to be one that some rows meet, and if several columns have shapes, they have to
+// be just `sorted`.
 pub fn build(edit rng: Rng, request: Request) -> List<Row> {
   require request.length > 0
 
@@ -24,6 +25,7 @@ pub fn build(edit rng: Rng, request: Request) -> List<Row> {
       .map(item => request.space.lowest_with(lead, item))
     :highest => sequence_builder.build(edit rng, request.column(lead))
       .map(item => request.space.highest_with(lead, item))
+    :spread if shaped.size > 1 => draw_sorted(edit rng, request.space, request.length, shaped)
     :spread => request.draw_led_by(edit rng, lead)
   }
 }
@@ -69,5 +71,19 @@ fn Request.draw_led_by(self, edit rng: Rng, lead: Size) -> List<Row> {
   rng.shuffle(edit rows)
   rows.sort_by_int(row => row[lead])
   column.arrange(edit rng, edit rows)
+  rows
+}
+
+// Sorting each column by itself keeps the comparisons true: if l + gap <= r in every row, then that
+// holds of the k-th lowest l and the k-th lowest r too.
+fn draw_sorted(edit rng: Rng, space: RowSpace, count: Size, shaped: [Size]) -> List<Row> {
+  var rows = row_walk.draw(edit rng, space, count)
+  for column in 0..space.lowest.size {
+    items = rows.map(row => row[column]).sorted()
+    for at, item in items { rows[at][column] = item }
+  }
+
+  // The other columns weren't meant to be sorted.
+  row_walk.redraw(edit rng, space, shaped, edit rows)
   rows
 }
