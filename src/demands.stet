@@ -90,6 +90,7 @@ pub fn Demands.require_item(edit self, sequence: Size) {
 }
 
 // Returns exactly the numbers for which some input meets the demands, or none if there are none.
+// Each tie's shapes have to be a mix that's supported.
 pub fn Demands.solve(self) -> Space? {
   constraints = @comparisons
     + @sequences.flat_map(sequence => sequence.constraints())

@@ -203,3 +203,63 @@ test "item limits that only some numbers can meet are accepted" with scenarios {
       == printed(["group 1 (100 points): 2 tests", "wrote 2 inputs, and left out 3 repeats"])
   })
 }
+
+// What follows this starts at line 10.
+const queries = "task t\ninput\n line n q\n sequence a length n\n columns l r length q\n"
+  + "limits\n 1 <= n <= 1000\n 1 <= q <= 1000\n 1 <= a <= 10^9\n"
+
+test "comparing sequences of different lengths is a mistake" with scenarios {
+  with_tool(() => {
+    expect run_on(queries + " 1 <= l <= r <= n\n a <= r\ngroup 1 points 100")
+      == refused(["line 11: `a` and `r` can't be compared, as their declared lengths differ"])
+  })
+}
+
+test "comparisons that leave no row are refused, unless there are meant to be none" with scenarios {
+  with_tool(() => {
+    start = "task t\ninput\n line n q\n columns l r length q\n"
+      + "limits\n 1 <= n <= 1000\n 0 <= q <= 1000\n 1 <= l <= r <= n\ngroup 1 points 40\n"
+    chain = "  line 8: 1 <= l <= r <= n"
+    expect run_on(start + " n <= 5\n l+5 <= r\ngroup 2 points 60")
+      == refused(["group 1: {no_item_in} `l`:", chain, "  line 10: n <= 5", "  line 11: l+5 <= r"])
+
+    clash = each("r < l", "l + 2^63-1 < r - 2^63")
+    expect run_on(start + " {clash}")
+      == refused(["group 1: {no_item_in} `l`:", chain, "  line 10: {clash}"])
+    expect run_on(start + " {clash}\n q > 0") == refused([
+      "group 1: no input meets all of these:",
+      chain,
+      "  line 10: {clash}",
+      "  line 11: q > 0",
+    ])
+    expect run_on(start + " {clash}\n q = 0").exit_code == 0
+  })
+}
+
+test "a case whose comparisons clash skips the group" with scenarios {
+  with_tool(() => {
+    text =
+      queries + " 1 <= l <= r <= n\ngroup 1 points 40\n l = r\ngroup 2 points 60\ncase long\n l < r"
+    expect run_on(text).stdout.contains(
+      "without case long, as no input meets all of these:\n"
+        + "    line 8: 1 <= q <= 1000\n    line 12: l = r\n    line 15: l < r\ngroup 2"
+    )
+  })
+}
+
+test "a mix of shapes that isn't supported is never called impossible, and never skips a case"
+    with scenarios {
+  with_tool(() => {
+    (heading, place) = each(("", "group 1"), ("case falling", "case falling in group 1"))
+    shapes = each("l is distinct reversed", "l is sorted distinct", "l is nearly_sorted 0")
+    more = each("", "n > 1000", "r < l")
+    ran = run_on(
+      queries
+        + " 1 <= l <= r <= n\n a is distinct\ngroup 2 points 60\n"
+        + "group 1 points 40\n r is sorted\n{heading}\n {shapes}\n {more}"
+    )
+    expect ran.exit_code == 1 and ran.stdout == ""
+    expect ran.stderr.starts_with("testpack: {place}: this mix of shapes is not supported")
+    expect ran.stderr.ends_with(":\n  line 14: r is sorted\n  line 16: {shapes}\n")
+  })
+}

@@ -72,8 +72,8 @@ fn plan_group(description: Description, group: Group) -> GroupPlan {
     if not is_requested and not case.groups.is_empty() { continue }
 
     case_scope = Scope(description.layout, copy group_scope.limits + case.limits) catch problem {
-      // A search that gave up hasn't ruled the case out.
-      if is_requested or problem is :unsettled {
+      // A search that gave up hasn't ruled the case out, and nor have shapes that aren't supported.
+      if is_requested or problem is :unsettled | :unsupported(_) {
         fail Refusal { message: "case {case.name} in group {group.name}: {problem.message()}" }
       }
 

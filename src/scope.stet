@@ -6,10 +6,12 @@ import ./graphs
 import ./layout { Layout }
 import ./limits { Limit }
 import ./solver { GaveUp, Space }
+import ./tie_builder
 
 pub type Problem =
   | conflict(List<Limit>)
   | no_items(name: Text, clash: List<Limit>)
+  | unsupported(shapes: List<Limit>)  // Tied sequences mix shapes, which may well be possible.
   | unlimited(name: Text)
   | too_large(name: Text, size: i128)
   | unsettled  // The solver gave up, so there may be an input that's too large, or none at all.
@@ -34,6 +36,9 @@ fn settle(layout: Layout, limits: [Limit]) -> Scope {
   claim if succeeds { result.limits == limits }
 
   demands = Demands(layout, limits)
+
+  // This comes first, so that a mix is never called impossible.
+  check_is_supported(demands, limits)
   var space = demands.solve() else fail Problem.conflict(narrow_conflict(layout, limits))
 
   var smallest = List<Int>(), largest = List<Int>()
@@ -60,6 +65,16 @@ fn settle(layout: Layout, limits: [Limit]) -> Scope {
   if find_item_clash(layout, limits, largest) is some(problem) { fail problem }
 
   Scope { limits, demands, smallest, largest, space, sizes }
+}
+
+fn check_is_supported(demands: Demands, limits: [Limit]) {
+  for tie in demands.ties {
+    if tie_builder.supports(tie.sequences.map(at => demands.sequences[at].shapes)) { continue }
+
+    fail Problem.unsupported(limits.filter(limit => {
+      limit.rules.any(rule => rule is :sequence_is(sequence, _) and tie.sequences.has(sequence))
+    }))
+  }
 }
 
 // Looks for a sequence that's always empty, though the numbers and shapes would let it have an
@@ -114,6 +129,9 @@ pub fn Problem.message(self) -> Text {
     :conflict(limits) => "no input meets all of these:{list_lines(limits)}"
     :no_items(name, clash) =>
       "no input meets all of these and has an item in `{name}`:{list_lines(clash)}"
+    :unsupported(shapes) => "this mix of shapes is not supported. Among sequences that "
+      + "comparisons tie together, one may have any shapes, or several may be just `sorted`:"
+      + list_lines(shapes)
     :unlimited(name) => "`{name}` needs a lower and an upper limit, within 64 bits"
     :too_large(name, size) => "`{name}` could have a size of {size}, and at most 2^30 can be built"
     :unsettled => "the limits leave room for a graph with more than 2^30 edges, which can't be "

@@ -13,10 +13,15 @@ pub data Request {
   values: Values,
 }
 
-// The request has to be one that some rows meet, and if several columns have shapes, they have to
-// be just `sorted`.
+// Takes the shapes of each column. One column may have any, or several may be just sorted.
+pub fn supports(shapes: [List<Shape>]) -> Bool {
+  shapes.count(column => not column.is_empty()) <= 1
+    or shapes.all(column => column.all(shape => shape is :sorted))
+}
+
+// The request has to be one that some rows meet.
 pub fn build(edit rng: Rng, request: Request) -> List<Row> {
-  require request.length > 0
+  require request.length > 0, supports(request.shapes)
 
   shaped = request.shaped_columns()
   lead = shaped.first() else 0

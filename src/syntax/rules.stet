@@ -1,9 +1,10 @@
 // Reads a limit, such as `1 <= k < n` or `g is simple connected`.
 import scan { Scanner }
 import /src/graphs
-import /src/layout { Amount, Layout }
+import /src/layout { Amount, Layout, SequenceSlot }
 import /src/limits { Rule }
 import /src/sequences
+import /src/ties { Comparison }
 import ./amounts { Operand, name_chars, read_name, read_operand }
 
 pub fn read_rules(edit line: Scanner, layout: Layout) -> List<Rule> {
@@ -56,12 +57,24 @@ fn read_comparisons(edit line: Scanner, layout: Layout) -> List<Rule> {
     sign = ["<=", ">=", "<", ">", "="].first_where(sign => line.eat_token(sign))
       else fail line.error("expected <=, <, =, > or >=")
     right = read_operand(edit line, layout)
+    if left is :items(one, _) and right is :items(other, _) {
+      check_same_length(line, layout.sequences[one], layout.sequences[other])
+    }
+
     gap = if sign.ends_with("=") { 0 } else { 1 }
     if not sign.starts_with(">") { rules.push(ordered(line, left, right, gap)) }
     if not sign.starts_with("<") { rules.push(ordered(line, right, left, gap)) }
 
     if line.skip_to_token() is none { return rules }
     left = right
+  }
+}
+
+fn check_same_length(line: Scanner, one: SequenceSlot, other: SequenceSlot) {
+  if one.length != other.length {
+    fail line.error(
+      "`{one.name}` and `{other.name}` can't be compared, as their declared lengths differ"
+    )
   }
 }
 
@@ -73,6 +86,11 @@ fn ordered(line: Scanner, smaller: Operand, larger: Operand, gap: i128) -> Rule 
       :items_at_most(sequence, amounts.shifted(line, high, -gap - offset))
     (:amount(low), :items(sequence, offset)) if low.number is none =>
       :items_at_least(sequence, amounts.shifted(line, low, gap - offset).offset)
-    else => fail line.error("the lower limit of a sequence's items has to be a constant")
+    (:items(low, low_offset), :items(high, high_offset)) if low != high => :items_compared(
+      Comparison { smaller: low, larger: high, gap: gap + low_offset - high_offset }
+    )
+    else => fail line.error(
+      "the lower limit of a sequence's items has to be a constant, or another sequence"
+    )
   }
 }

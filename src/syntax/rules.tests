@@ -1,4 +1,4 @@
-import /src/layout { GraphSlot, SequenceSlot }
+import /src/layout { GraphSlot }
 
 const n = Amount { number: 0 }
 
@@ -6,7 +6,11 @@ fn rules(text: Str) -> List<Rule> {
   var line = scan.new(text)
   read_rules(edit line, Layout {
     numbers: ["n"],
-    sequences: [SequenceSlot { name: "a", length: n }],
+    sequences: [
+      SequenceSlot { name: "a", length: n },
+      SequenceSlot { name: "b", length: n },
+      SequenceSlot { name: "c", length: Amount { ..n, offset: -1 } },
+    ],
     graphs: [GraphSlot { name: "g", vertices: n, edges: n }],
   })
 }
@@ -33,6 +37,21 @@ test "a sequence's name may have a constant added or subtracted" {
   expect mistake(each("a + n <= 5", "2*a <= 5", "1 - a <= 5")).starts_with("an amount is")
   expect mistake("a - 1 <= 2^63-1").contains("64-bit")
   expect mistake("n <= a + 1").contains("has to be a constant")
+}
+
+fn compared(smaller: Size, larger: Size, gap: i128) -> Rule {
+  :items_compared(Comparison { smaller, larger, gap })
+}
+
+test "sequences of the same length may be compared" {
+  expect rules("1 <= a <= b <= n")
+    == [:items_at_least(0, 1), compared(0, 1, 0), :items_at_most(1, n)]
+  expect rules(each("a < b", "b > a", "b >= a+1", "a - 1 <= b - 2")) == [compared(0, 1, 1)]
+  expect rules("b = a+10") == [compared(1, 0, -10), compared(0, 1, 10)]
+  expect rules("a + 2^63-1 < b - 2^63") == [compared(0, 1, i128(1) << 64)]
+  expect mistake("a <= b <= c") == "`b` and `c` can't be compared, as their declared lengths differ"
+  expect mistake("a != b") == "expected <=, <, =, > or >="
+  expect mistake("a <= n <= b").contains("has to be a constant")
 }
 
 test "shapes" {
