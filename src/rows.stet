@@ -1,5 +1,5 @@
 // The rows that tied sequences may have, once the input's numbers are chosen.
-import ./ties { Tie }
+import ./ties { Comparison, Difference, Tie }
 
 // An item for each column of a tie.
 pub type Row = List<Int>
@@ -34,4 +34,27 @@ pub fn RowSpace.slide(self, edit row: Row, given: Size, item: Int) {
   for column in 0..row.size {
     row[column] = Int((row[column] + distance).clamp(@lowest[column], @highest[column]))
   }
+}
+
+// Either the comparisons keep the two columns apart, or only their limits do.
+pub fn RowSpace.least_difference(self, from: Size, to: Size) -> i128 {
+  by_limits = i128(@lowest[to]) - @highest[from]
+  max(@tie.gap(from, to) else by_limits, by_limits)
+}
+
+// Keeps just the rows that have this difference. There has to be one.
+pub fn RowSpace.with_difference(self, difference: Difference) -> RowSpace {
+  Difference { from, to, value } = difference
+  var space = copy self
+  space.tie.add(Comparison { smaller: from, larger: to, gap: value })
+  space.tie.add(Comparison { smaller: to, larger: from, gap: -value })
+  for smaller in 0..@lowest.size {
+    for larger in 0..@lowest.size {
+      gap = space.tie.gap(smaller, larger) else continue
+      space.lowest[larger] = Int(max(@lowest[smaller] + gap, space.lowest[larger]))
+      space.highest[smaller] = Int(min(@highest[larger] - gap, space.highest[smaller]))
+    }
+  }
+
+  space
 }

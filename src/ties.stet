@@ -3,6 +3,9 @@
 // Says that `smaller + gap <= larger` in every row.
 pub data Comparison { smaller: Size, larger: Size, gap: i128 }
 
+// Says that `to - from == value` in a row.
+pub data Difference { from: Size, to: Size, value: i128 }
+
 // Sequences that comparisons join, directly or through others. Within a tie, each one is a column,
 // and is named by its position in `sequences`.
 pub type Tie {
