@@ -10,7 +10,7 @@ import ./sequence_builder { Values }
 import ./sequences
 import ./solver { Constraint, Curve, Space, Term }
 import ./tie_builder
-import ./ties { Comparison, Tie }
+import ./ties { Comparison, Difference, Tie }
 
 // Says that `item + gap <= amount`. The gap comes from the comparisons that carried the limit here.
 pub data High { amount: Amount, gap: i128 = 0 }
@@ -28,6 +28,7 @@ pub data Demands {
   numbers: List<Text>,
   comparisons: List<Constraint> = [],
   sequences: List<SequenceDemand>,
+  item_comparisons: List<Comparison> = [],
   ties: List<Tie> = [],
   graphs: List<GraphDemand>,
 }
@@ -39,19 +40,18 @@ pub fn Demands.new(layout: Layout, limits: [Limit]) -> Demands {
     graphs: layout.graphs.map(slot => GraphDemand { slot }),
   }
 
-  var compared = List<Comparison>()
   for rule in limits.flat_map(limit => limit.rules) {
     match rule {
       :at_most(smaller, larger) => demands.comparisons.push(at_most(term(smaller), term(larger)))
       :items_at_least(sequence, low) => demands.sequences[sequence].lows.push(low)
       :items_at_most(sequence, amount) => demands.sequences[sequence].highs.push(High { amount })
-      :items_compared(comparison) => compared.push(comparison)
+      :items_compared(comparison) => demands.item_comparisons.push(comparison)
       :sequence_is(sequence, shape) => demands.sequences[sequence].add_shape(shape)
       :graph_is(graph, shape) => demands.graphs[graph].shapes.push(shape)
     }
   }
 
-  for tie in ties.find(compared) { demands.add_tie(tie) }
+  for tie in ties.find(demands.item_comparisons) { demands.add_tie(tie) }
   demands
 }
 
@@ -190,6 +190,7 @@ pub fn Demands.build(
   numbers: [Int],
   values: Values,
   binary_tree: BinaryTree,
+  difference: Difference? = none,
 ) -> Input {
   var input = Input { numbers, sequences: List.filled(@sequences.size, List<Int>()) }
   for at, sequence in @sequences {
@@ -199,7 +200,12 @@ pub fn Demands.build(
   }
 
   for tie in @ties {
-    request = @tie_request(tie, numbers, values) else continue
+    var request = @tie_request(tie, numbers) else continue
+    request.values = values
+    if difference is some(wanted) and tie.sequences.find(wanted.from) is some(from) {
+      request.difference = Difference { from, to: tie.column_of(wanted.to), value: wanted.value }
+    }
+
     rows = tie_builder.build(edit rng, request)
     for column, at in tie.sequences { input.sequences[at] = rows.map(row => row[column]) }
   }
@@ -213,7 +219,7 @@ fn Demands.tie_of(self, sequence: Size) -> read Tie? {
 }
 
 // Returns none if these numbers leave the tie no rows.
-fn Demands.tie_request(self, tie: Tie, numbers: [Int], values: Values) -> tie_builder.Request? {
+fn Demands.tie_request(self, tie: Tie, numbers: [Int]) -> tie_builder.Request? {
   columns = tie.sequences.map(sequence => @sequences[sequence])
   length = Int(columns[0].slot.length.value(numbers))
   if length == 0 { return none }
@@ -228,7 +234,29 @@ fn Demands.tie_request(self, tie: Tie, numbers: [Int], values: Values) -> tie_bu
     highest: ranges.map(range => range.1),
   }
 
-  tie_builder.Request { length, space, shapes: columns.map(column => column.shapes), values }
+  tie_builder.Request { length, space, shapes: columns.map(column => column.shapes) }
+}
+
+// Names the least and the greatest difference that a row can have with these numbers, for each pair
+// of sequences that are compared directly and aren't empty.
+pub fn Demands.extreme_differences(self, numbers: [Int]) -> List<(Text, Difference)> {
+  pairs = Set.of(@item_comparisons.map(comparison => {
+    (min(comparison.smaller, comparison.larger), max(comparison.smaller, comparison.larger))
+  }))
+
+  var found = List<(Text, Difference)>()
+  for (from, to) in pairs.keys().sorted() {
+    tie = @tie_of(from) else panic("a compared sequence is in a tie")
+    request = @tie_request(tie, numbers) else continue
+    least = request.space.least_difference(tie.column_of(from), tie.column_of(to))
+    greatest = -request.space.least_difference(tie.column_of(to), tie.column_of(from))
+
+    name = "{@sequences[to].slot.name}-{@sequences[from].slot.name}"
+    found.push(("min {name}", Difference { from, to, value: least }))
+    found.push(("max {name}", Difference { from, to, value: greatest }))
+  }
+
+  found
 }
 
 fn SequenceDemand.build(self, edit rng: Rng, numbers: [Int], values: Values) -> List<Int> {

@@ -1,11 +1,13 @@
 // The extremes of a group: how far its limits, taken together, let each part of an input go.
 import ./layout { Input }
-import ./limits { Limit, meets_all }
+import ./limits { Limit, has_row_with, meets_all }
 import ./plan { GroupPlan }
+import ./ties { Difference }
 
 pub type Target =
   | number(number: Size, value: Int)
   | item(sequence: Size, value: Int)
+  | difference(Difference)
   | corner(numbers: List<Int>, limits: List<Limit>)
 
 pub data Extreme { group: Size, name: Text, target: Target }
@@ -29,12 +31,17 @@ pub fn list(plans: [GroupPlan]) -> List<Extreme> {
 }
 
 fn targets(plan: GroupPlan) -> List<(Text, Target)> {
-  // There's a row for both ends of each number, and one for each case, with that case's limits.
+  // There's a row for both ends of each number and difference, and one for each case, with that
+  // case's limits.
   claim every number, name in plan.scope.demands.numbers {
     plan.scope.smallest.get(number) is some(low)
       and result.has(("min {name}", :number(number, low)))
       and plan.scope.largest.get(number) is some(high)
       and result.has(("max {name}", :number(number, high)))
+  }
+
+  claim every (name, difference) in plan.scope.differences {
+    result.has((name, :difference(difference)))
   }
 
   claim if plan.scope.largest.size > 1 {
@@ -60,6 +67,7 @@ fn targets(plan: GroupPlan) -> List<(Text, Target)> {
     found.push(("max {sequence.slot.name}", :item(at, high)))
   }
 
+  for (name, difference) in scope.differences { found.push((name, :difference(difference))) }
   if scope.largest.size > 1 { found.push(("all at max", :corner(scope.largest, []))) }
   for planned in plan.cases {
     found.push(("largest {planned.case.name}", :corner(planned.scope.largest, planned.case.limits)))
@@ -74,6 +82,8 @@ pub fn Target.is_reached_by(self, input: Input) -> Bool {
     result == any item in input.sequences[sequence] { item == value }
   }
 
+  claim if self is :difference(difference) { result == has_row_with(input, difference) }
+
   // The right size isn't enough: a large path is never listed as the largest star.
   claim if self is :corner(numbers, limits) {
     result == (input.numbers == numbers and meets_all(input, limits))
@@ -82,6 +92,7 @@ pub fn Target.is_reached_by(self, input: Input) -> Bool {
   match self {
     :number(number, value) => input.numbers[number] == value
     :item(sequence, value) => input.sequences[sequence].has(value)
+    :difference(difference) => has_row_with(input, difference)
     :corner(numbers, limits) => input.numbers == numbers and meets_all(input, limits)
   }
 }

@@ -59,6 +59,7 @@ fn tests_reaching(pack: Pack, row: Size) -> List<Int> {
 fn value_text(target: Target, names: [Text]) -> Text {
   match target {
     :number(_, value) | :item(_, value) => "{value}"
+    :difference(difference) => "{difference.value}"
     :corner(numbers, _) => List.filled_by(names.size, at => "{names[at]}={numbers[at]}").join(" ")
   }
 }

@@ -2,7 +2,7 @@
 import ./graphs
 import ./layout { Amount, Input }
 import ./sequences
-import ./ties { Comparison }
+import ./ties { Comparison, Difference }
 
 pub type Rule =
   | at_most(smaller: Amount, larger: Amount)
@@ -62,6 +62,20 @@ fn holds_in_every_row(input: Input, comparison: Comparison) -> Bool {
   }
 
   true
+}
+
+pub fn has_row_with(input: Input, difference: Difference) -> Bool {
+  claim result == any row, item in input.sequences[difference.from] {
+    input.sequences.get(difference.to) is some(others)
+      and others.get(row) is some(other)
+      and other - item == difference.value
+  }
+
+  for row in 0..input.sequences[difference.from].size {
+    if input.difference(difference.from, difference.to, row) == difference.value { return true }
+  }
+
+  false
 }
 
 pub fn meets_all(input: Input, limits: [Limit]) -> Bool {

@@ -4,9 +4,10 @@ import sha256
 import ./description { Case, Description, Group }
 import ./graph_builder { BinaryTree }
 import ./layout { Input, Layout }
-import ./limits { meets_all }
+import ./limits { has_row_with, meets_all }
 import ./scope { Scope }
 import ./sequence_builder { Values }
+import ./ties { Difference }
 
 pub data Refusal { message: Text }
 
@@ -26,6 +27,7 @@ pub data Recipe {
   numbers: List<Int>,
   values: Values,
   binary_tree: BinaryTree = :balanced,
+  difference: Difference? = none,
   rng: Rng,
 }
 
@@ -93,10 +95,23 @@ spec fn has_recipe(recipes: [Recipe], scope: Scope, numbers: [Int]) -> Bool {
   }
 }
 
+spec fn has_difference_recipes(recipes: [Recipe], scope: Scope) -> Bool {
+  every (_, difference) in scope.differences {
+    any recipe in recipes {
+      recipe.scope.limits == scope.limits
+        and recipe.numbers == scope.largest
+        and recipe.difference == difference
+    }
+  }
+}
+
 pub fn GroupPlan.recipes(self, seed: Int) -> List<Recipe> {
   // A group gets its smallest and its largest test, and each of its cases gets its largest.
   claim has_recipe(result, @scope, @scope.smallest) and has_recipe(result, @scope, @scope.largest)
   claim every planned in @cases { has_recipe(result, planned.scope, planned.scope.largest) }
+
+  // Each extreme difference gets a test at the group's largest numbers.
+  claim has_difference_recipes(result, @scope)
 
   var recipes: List<Recipe> = [@recipe(seed, "smallest", @scope, @scope.smallest, :lowest)]
   for planned in @cases {
@@ -134,13 +149,17 @@ fn GroupPlan.random_recipe(
 }
 
 fn GroupPlan.largest_recipes(self, seed: Int) -> List<Recipe> {
-  claim has_recipe(result, @scope, @scope.largest)
+  claim has_recipe(result, @scope, @scope.largest) and has_difference_recipes(result, @scope)
 
   largest = @scope.largest
   var recipes: List<Recipe> = [@recipe(seed, "largest", @scope, largest)]
   if not @scope.demands.sequences.is_empty() {
     recipes.push(@recipe(seed, "largest, lowest items", @scope, largest, :lowest))
     recipes.push(@recipe(seed, "largest, highest items", @scope, largest, :highest))
+  }
+
+  for (name, difference) in @scope.differences {
+    recipes.push(Recipe { ..@recipe(seed, "largest, {name}", @scope, largest), difference })
   }
 
   for number, name in @scope.demands.numbers {
@@ -172,11 +191,16 @@ fn GroupPlan.recipe(
 pub fn Recipe.build(self, layout: Layout) -> Input {
   claim layout.fits(result) and meets_all(result, @scope.limits)
   claim result.numbers == @numbers
+  claim if @difference is some(difference) { has_row_with(result, difference) }
 
   var rng = copy @rng
-  input = @scope.demands.build(edit rng, @numbers, @values, @binary_tree)
+  input = @scope.demands.build(edit rng, @numbers, @values, @binary_tree, @difference)
   if not layout.fits(input) or not meets_all(input, @scope.limits) {
     panic("a test breaks the limits that it was built for")
+  }
+
+  if @difference is some(difference) and not has_row_with(input, difference) {
+    panic("a test lacks the difference that it was built for")
   }
 
   input

@@ -207,3 +207,13 @@ test "a random binary tree changes nothing else in its test, and no other test" 
     expect (input != balanced) == (is_open and recipe.origin.contains("random"))
   }
 }
+
+test "only pairs that the task or the group compares directly get differences, if they have rows" {
+  text = "task t\ninput\n line q\n columns x y z length q\n"
+    + "limits\n q <= 5\n -2^63 <= z < y <= x <= 2^63-1\n"
+    + "group 1 points 1\n x <= y+3\ngroup 2 points 1\n q = 0\ncase c\n z+5 <= x"
+  found = plan_groups(parser.parse(text))
+  expect found[0].scope.differences.map(((name, difference)) => "{name} {difference.value}")
+    == ["min y-x -3", "max y-x 0", "min z-y -18446744073709551615", "max z-y -1"]
+  expect found[1].scope.differences.is_empty()
+}

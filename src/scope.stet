@@ -7,6 +7,7 @@ import ./layout { Layout }
 import ./limits { Limit }
 import ./solver { GaveUp, Space }
 import ./tie_builder
+import ./ties { Difference }
 
 pub type Problem =
   | conflict(List<Limit>)
@@ -22,6 +23,7 @@ pub type Scope {
   pub readonly demands: Demands,
   pub readonly smallest: List<Int>,
   pub readonly largest: List<Int>,
+  pub readonly differences: List<(Text, Difference)>,  // The extreme ones, such as `max r-l`.
   space: Space,
   sizes: List<Size>,  // The numbers that count items, vertices or edges.
 }
@@ -64,7 +66,9 @@ fn settle(layout: Layout, limits: [Limit]) -> Scope {
 
   if find_item_clash(layout, limits, largest) is some(problem) { fail problem }
 
-  Scope { limits, demands, smallest, largest, space, sizes }
+  // Raising a number never rules out a row, so the largest numbers allow every row that any do.
+  differences = demands.extreme_differences(largest)
+  Scope { limits, demands, smallest, largest, differences, space, sizes }
 }
 
 fn check_is_supported(demands: Demands, limits: [Limit]) {

@@ -40,11 +40,14 @@ fn Tie.new(sequences: [Size], comparisons: [Comparison]) -> Tie {
   var tie = Tie { sequences, gaps }
   for comparison in comparisons {
     smaller = sequences.find(comparison.smaller) else continue
-    larger = sequences.find(comparison.larger) else panic("compared sequences are tied")
-    tie.add(Comparison { smaller, larger, gap: comparison.gap })
+    tie.add(Comparison { smaller, larger: tie.column_of(comparison.larger), gap: comparison.gap })
   }
 
   tie
+}
+
+pub fn Tie.column_of(self, sequence: Size) -> Size {
+  @sequences.find(sequence) else panic("compared sequences are in the same tie")
 }
 
 // Returns the least that column `to` minus column `from` can be, going by the comparisons alone.
