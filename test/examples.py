@@ -71,6 +71,27 @@ def sorting(rows):
     )
 
 
+def ranges(rows):
+    (n, q), a, queries = rows[0], rows[1], rows[2:]
+    assert n == len(a) <= 10**5 and 1 <= q == len(queries) <= 10**5
+    assert 1 <= min(a) and max(a) <= 10**9
+    assert all(1 <= l <= r <= n for l, r in queries)
+
+    starts, ends = map(list, zip(*queries))
+    spans = {r - l for l, r in queries}
+    is_sorted = starts == sorted(starts) and ends == sorted(ends)
+    return Facts(
+        groups={"1": n <= 1000 and q <= 1000, "2": max(spans) <= 10, "3": is_sorted, "4": True},
+        cases={
+            "random": True,
+            "long": min(spans) >= 900,
+            "every-start": len(set(starts)) == q and min(spans) > 0,
+        },
+        numbers={"n": n, "q": q},
+        sequences={"a": a, "l": starts, "r": ends, "r-l": spans},
+    )
+
+
 def check(validator, points, corners):
     """Each corner gives some groups, a value, and all their extremes that have that value."""
     folder = Path(validator.__name__)
@@ -100,4 +121,11 @@ check(sorting, [20, 30, 50], [
     ("2", "n=200000 q=0", ["all at max", "largest almost", "largest falling"]),
     ("3", "n=200000 q=100000",
      ["all at max", "largest almost", "largest falling", "largest few-values"]),
+])
+check(ranges, [20, 20, 20, 40], [
+    ("1", "n=1000 q=1000", ["all at max", "largest random", "largest long"]),
+    ("1", "n=1000 q=999", ["largest every-start"]),
+    ("2", "n=100000 q=100000", ["all at max", "largest random"]),
+    ("3 4", "n=100000 q=100000", ["all at max", "largest random", "largest long"]),
+    ("4", "n=100000 q=99999", ["largest every-start"]),
 ])

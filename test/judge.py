@@ -4,6 +4,7 @@ from collections import namedtuple
 
 # What a validator returns for the rows of one input. Each field is a dict by name: whether the
 # input meets each group's and each case's limits, each number's value, and each sequence's items.
+# The differences of a compared pair count as one more sequence, with a name like "r-l".
 Facts = namedtuple("Facts", "groups cases numbers sequences")
 
 
