@@ -8,12 +8,13 @@ None.
    loops or repeated edges.
 2. A test is in every group whose limits it meets, and in no other. It meets a comparison of two
    sequences only if every one of its rows does.
-3. If I ask for something impossible, I'm told why, and nothing is written. If it's possible, I get it,
-   unless it may be too large to build, or breaks rule 8 or 9. A search that gave up never counts as
-   finding nothing.
+3. If I ask for something impossible, I'm told why, and nothing is written. If it's possible, I get
+   it, unless it may be too large to build, or breaks rule 8 or 9. A search that gave up never
+   counts as finding nothing.
 4. No two input files are the same.
-5. Every group has tests at its limits, and the table lists only extremes that a test really reaches.
-   Each one, of a number, an item or a difference, is the true one: no input of the group goes past it.
+5. Every group has tests at its limits, and the table lists only extremes that a test really
+   reaches. Each one, of a number, an item or a difference, is the true one: no input of the group
+   goes past it.
 6. The same description and seed always give the same pack. One that was accepted before sequences
    could be compared gives the pack that it gave then, byte for byte.
 7. I get a whole pack or none, and no file of mine is lost.
@@ -32,11 +33,14 @@ None.
   meets every limit on its items.
 - Rule 8 counts the limits on every sequence's items. If `a` has length n and `b` has length n - 3,
   then `a is distinct` with `1 <= a <= 3` is refused, as it leaves `b` no item.
-- A sequence can't be compared with itself. Lengths are the same if they're the same amount: a tree's
-  weights match `length n-1`, but `length n` never matches `length q`, even with `n = q`.
-- In a chain, only neighbours are compared directly, so `x < y < z` has no rows for `z-x`. Pairs come
-  in the order that their sequences were declared. A difference may need more than 64 bits.
-- A mix of shapes that isn't supported is refused even if the case's other limits rule the group out.
+- A sequence can't be compared with itself. Lengths are the same if they're the same amount: a
+  tree's weights match `length n-1`, but `length n` never matches `length q`, even with `n = q`.
+- In a chain, only neighbours are compared directly, so `x < y < z` has no rows for `z-x`. Pairs
+  come in the order that their sequences were declared. A difference may need more than 64 bits.
+- A mix of shapes that isn't supported is refused even if the case's other limits rule the group
+  out.
+- If a tied sequence is `distinct`, a random row that repeats one of its items gets an unused one,
+  drawn evenly. So as the rows use up its values, its average moves toward the middle.
 - Drawing a binary tree's random shape changes nothing else in its test.
 - The manifest is plain JSON, and an input is one file, shared by its groups.
 - An extreme is what all of a group's limits allow together. With `n <= 100` and `m <= 10^6`, a simple

@@ -6,6 +6,7 @@ test in every scoring group whose limits it meets.
     stet build -o tmp/testpack
     tmp/testpack examples/roads.pack tmp/roads
     tmp/testpack examples/sorting.pack tmp/sorting --seed 7
+    tmp/testpack examples/ranges.pack tmp/ranges
 
 The folder has to be new or empty, and it appears whole or not at all. It holds:
 
@@ -13,9 +14,9 @@ The folder has to be new or empty, and it appears whole or not at all. It holds:
 - `manifest.json`: each group's points and tests, and each test's numbers, groups and origins
 - `extremes.txt`: the extremes of each group, and the tests that reach them
 
-The exit code is 1 if the description is wrong or impossible, and 2 for a wrong command line or a
-file that can't be read or written. If only the printed summary is lost, the pack is kept, and the
-code is 101, or 141 for a closed pipe.
+The exit code is 1 if the description is wrong, impossible or not supported, and 2 for a wrong
+command line or a file that can't be read or written. If only the printed summary is lost, the pack
+is kept, and the code is 101, or 141 for a closed pipe.
 
 Name the folder itself, inside one that exists, and not `.` or a link. A run that's killed leaves
 `.partial-tree-of-NAME` beside it, which the next run for that folder removes.
@@ -57,8 +58,9 @@ A graph or a tree may end with `weights w …`, which adds those sequences as fu
 
 A **limit** is a chain of `<=`, `<`, `=`, `>` or `>=`. Its parts, like the sizes above, are constants
 (`10^9+7`) or one number plus or minus a constant (`n-1`). A sequence's name stands for each of its
-items, and their lower limit has to be a constant. Items can't be compared with other items, as in
-`l <= r`. A limit can also give **shapes**, in any combination, as in `a is distinct sorted`.
+items, and may have a constant added or subtracted too (`l+5 <= n`). A number can't be their lower
+limit, as in `r = n`. A limit can also give **shapes**, in any combination, as in
+`a is distinct sorted`.
 
 | Graph | Means | Sequence | Means |
 |-|-|-|-|
@@ -71,11 +73,30 @@ items, and their lower limit has to be a constant. Items can't be compared with 
 | `caterpillar` | a tree that's a path without its leaves | | |
 | `binary` | a tree with at most 3 edges at each vertex | | |
 
+Two sequences that are declared with the same length may be **compared**, including columns and
+weights, as in `1 <= l <= r <= n` or `r <= l+10`. The comparison holds at each place, or row, and
+limits carry through it: `1 <= l < r <= n` limits both on both sides, and a row needs n >= 2.
+
+Sequences are **tied** if comparisons join them, directly or through others. Among tied sequences,
+either one alone has shapes, and then any shapes, or several do and their only shape is `sorted`.
+Any other mix, in a group or in a case within one, is refused as "not supported", with exit code 1
+and the lines of those shapes, even if some input would meet it.
+
 ## The tests that you get
 
 Sizes are the numbers that count items, vertices or edges. Each **group** gets its smallest input,
 and its largest with random, lowest and highest items. For each number, it also gets a large input
 with that number as small as the other sizes allow, such as its sparsest and its densest graph.
+
+Take each pair that the task's or the group's limits compare directly, with l for the one declared
+first. Unless they're always empty, the table has the rows `min r-l` and `max r-l`, and the group
+gets a test for each at its largest numbers. Every row of that test has the difference, or at least
+one row if a tied sequence has shapes.
+
+Random rows favour neither end: each row that the limits allow is about as likely as any other, so
+with `1 <= l <= r <= n`, l averages n/3 and r 2n/3. They're in random order unless a shape orders
+them. If several tied sequences are `sorted`, each is sorted by itself, which evens out their
+differences: with many rows and `r <= l+10`, most have r-l near 5.
 
 Each **case** is built within the limits of each group: `count` times at a random size (once, by
 default), and once at its largest. It skips a group that rules it out, and says so. With `groups`,
@@ -98,9 +119,10 @@ With `m > 4950` added to group 1 above, you get:
       line 15: n <= 100
       line 16: m > 4950
 
-Limits on items can also rule out a group, or a case within one. They do if its numbers and shapes
-would let some sequence have an item, but no input has one there, as with `5 <= w` and `w <= 3`. A
-sequence that the numbers already make empty, as `m = 0` does, may have such limits.
+Limits on items, including comparisons, can also rule out a group, or a case within one. They do if
+its numbers and shapes would let some sequence have an item, but no input has one there, as with
+`5 <= w` and `w <= 3`. A sequence that the numbers already make empty, as `m = 0` does, may have
+such limits.
 
 Limits that allow a size above 2^30 are refused too. So are limits that leave room for a graph with
 more than 2^30 edges, if it can't be settled quickly whether one fits. That can happen when a
@@ -115,27 +137,30 @@ more allowed. It never happens if you state a limit of at most 2^30 for each gra
 |-|-|
 | The check for each graph shape accepts exactly the graphs that have it. A tree has no loop, repeated edge or cycle. | `path`, `cycle` and `caterpillar` are defined as connected, with certain numbers of edges at each vertex. That this gives one line, ring or spine is tested on small graphs. For `dag`, see also below. |
 | The check for each sequence shape accepts exactly the sequences that have it, including the count for `nearly_sorted`. | |
-| A test is in a group if, and only if, it meets each limit of the task and of that group. | Reading the limits from the description is only tested. |
-| Each group's smallest and largest test are planned, under all of the task's and the group's limits. So is the largest test of each case that it takes, under that case's too. It takes every case that names it. | Working out those sizes, which other cases a group takes, and the rest of the plan are only tested. |
+| A test is in a group if, and only if, it meets each limit of the task and of that group. Every one of its rows meets each of their comparisons. | Reading the limits from the description is only tested. |
+| Each group's smallest and largest test are planned, under all of the task's and the group's limits. So is the largest test of each case that it takes, under that case's too. It takes every case that names it. Each extreme difference that was found has a test at the largest numbers, and a row in the table. | Working out those sizes and differences, which other cases a group takes, and the rest of the plan are only tested. |
 | Every planned input is saved unless it's a repeat. No input or file name is used twice, and the numbering has no gaps. | A repeat is a file with the same SHA-256. Turning an input into text and putting it on the disk are only tested, as is the absence of stray files. |
 | `manifest.json` has each group with its points, and each test. Both of its lists put a test in exactly the groups that it's in. | A test's numbers and origins are only tested. |
 | A row of `extremes.txt` lists exactly the tests of its group that reach its extreme. For "largest CASE", they meet the case's limits too. Joining their numbers into ranges adds and drops none. | It's only tested that a row's value is the true extreme, that some test reaches it, that sequences have their rows, and how the table is printed. |
 
 **Checked on every run:** the builders aren't proved. Before it's written, each test is checked
-against its sizes and all the limits that it was built for. And before a graph is ruled not to be a
-`dag`, the cycle that the graph library found is checked against its edges. If either check failed,
-the program would stop and leave no pack.
+against its sizes, and all the limits and any difference that it was built for. And before a graph
+is ruled not to be a `dag`, the cycle that the graph library found is checked against its edges. If
+either check failed, the program would stop and leave no pack.
 
 **Only tested:**
 - Reading a description and its amounts.
-- The written packs, by validators in Python that share no code with the program. For both examples
+- The written packs, by validators in Python that share no code with the program. For the examples
   and 240 random descriptions of one layout, they hold each file to the group and the case that it
   came from, and work out the manifest's lists and the whole table from the files.
 - That only impossible requests are refused, and that each extreme is the true one, against searches
   of all small inputs, and against the exact sizes of two complete graphs whose edges are tied.
+- For 400 random descriptions with comparisons, against a search of all inputs: the refusals, the
+  extremes, the lowest and the highest tests, and the rows of each difference's test.
+- That random rows favour neither end, by statistical tests on fixed seeds.
 - That shuffling hides how paths, stars, caterpillars, binary and random trees are built, and the
   order and directions of a `dag`. These are statistical tests on fixed seeds.
 - Which tests get a random binary tree, how deep it is, and that each one of up to 10 vertices comes
   up.
-- That a seed always gives the same pack.
+- That a seed always gives the same pack, and that two examples' packs never change.
 - Saving, with crashes, failing disks and two runs at once.

@@ -206,6 +206,7 @@ pub fn Demands.build(
       request.difference = Difference { from, to: tie.column_of(wanted.to), value: wanted.value }
     }
 
+    // allow(slow-guard): it only loops over the tie's shapes, once for each test.
     rows = tie_builder.build(edit rng, request)
     for column, at in tie.sequences { input.sequences[at] = rows.map(row => row[column]) }
   }

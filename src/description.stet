@@ -26,6 +26,20 @@ pub spec fn Description.has_distinct_group_names(self) -> Bool {
   @groups.all_distinct(group => group.name)
 }
 
+spec fn has_ordered_rows(input: Input, limits: [Limit]) -> Bool {
+  every limit in limits {
+    every rule in limit.rules {
+      if rule is :items_compared(comparison) {
+        input.sequences.get(comparison.smaller) is some(items) and every row, item in items {
+          input.sequences.get(comparison.larger) is some(others)
+            and others.get(row) is some(other)
+            and item + comparison.gap <= other
+        }
+      }
+    }
+  }
+}
+
 // Returns the positions of the groups that the input belongs to.
 pub fn Description.groups_of(self, input: Input) -> List<Int> {
   // A test is in every group whose limits it meets, and in no other.
@@ -39,6 +53,13 @@ pub fn Description.groups_of(self, input: Input) -> List<Int> {
       every rule in limit.rules {
         if limits.obeys(input, rule) returns is_obeyed { is_obeyed }
       }
+    }
+  }
+
+  // Nor on one with even a single row that breaks a comparison, such as a range that's backward.
+  claim every at, group in @groups {
+    if result.has(at) {
+      has_ordered_rows(input, @limits) and has_ordered_rows(input, group.limits)
     }
   }
 

@@ -5,6 +5,7 @@ The validators, and the largest sizes below, are written from the examples' text
 with the program.
 """
 import gc
+import hashlib
 import os
 import subprocess
 from pathlib import Path
@@ -129,3 +130,8 @@ check(ranges, [20, 20, 20, 40], [
     ("3 4", "n=100000 q=100000", ["all at max", "largest random", "largest long"]),
     ("4", "n=100000 q=99999", ["largest every-start"]),
 ])
+
+# These two packs are as they were before sequences could be compared, byte for byte.
+for name, digest in [("roads", "6d51e2b133533077"), ("sorting", "a7ac5a6d2d5908c2")]:
+    contents = b"".join(path.read_bytes() for path in sorted(Path(name).rglob("*.*")))
+    assert hashlib.sha256(contents).hexdigest().startswith(digest), name
