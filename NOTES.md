@@ -1,11 +1,15 @@
 # Notes
 
 ## Open questions
-None.
+- Should a sample count in a group whose limits it breaks? The ticket adds samples to "the groups'
+  tests", but rule 2 outranks it, so a sample joins just the groups whose limits it meets. A
+  solution that fails it can still get the other groups' points.
+- Should a sample that meets the task's limits, but no group's, be written unscored? For now it's
+  refused, like a case that fits no group, since a solution could fail it and get every point.
 
 ## Rules that must always hold
 1. Every property that I ask for holds exactly: my trees are connected, and my simple graphs have no
-   loops or repeated edges.
+   loops or repeated edges. That goes for samples too: one that breaks the task's limits is refused.
 2. A test is in every group whose limits it meets, and in no other. It meets a comparison of two
    sequences only if every one of its rows does.
 3. If I ask for something impossible, I'm told why, and nothing is written. If it's possible, I get
@@ -16,7 +20,7 @@ None.
    reaches. Each one, of a number, an item or a difference, is the true one: no input of the group
    goes past it.
 6. The same description and seed always give the same pack. One that was accepted before sequences
-   could be compared gives the pack that it gave then, byte for byte.
+   could be compared, or before there were samples, gives the pack that it gave then, byte for byte.
 7. I get a whole pack or none, and no file of mine is lost.
 8. Limits on items never silently leave a group or a case with only empty sequences. If its numbers
    and shapes would let a sequence have an item, and no input has one there, it's impossible.
@@ -24,6 +28,9 @@ None.
 9. Among sequences that comparisons tie together, one may have any shapes, or several may be just
    `sorted`. Any other mix is refused as "not supported". It's never called impossible, and never
    skips a case.
+10. A sample's file has exactly the numbers that I typed, in that order. The samples come first, in
+    the order typed, and each is in at least one group.
+11. Adding a sample changes the contents of no generated test.
 
 ## Other rules
 - Numbers are signed 64-bit integers. In each group, every number and sequence needs a lower and an
@@ -42,6 +49,11 @@ None.
 - If a tied sequence is `distinct`, a random row that repeats one of its items gets an unused one,
   drawn evenly. So as the rows use up its values, its average moves toward the middle.
 - Drawing a binary tree's random shape changes nothing else in its test.
+- A sample that's typed twice, or that's also generated, is one file with all those origins, at the
+  first one's place. The others count as repeats, so "sample 3" may be file 002.
+- In a sample, `+5` and `1_000` are mistakes. `007` is written as `7`, and `-0` as `0`.
+- If a sample's number makes a size negative, or gives a graph no vertices or more than 2^30, the
+  line with that number is at fault.
 - The manifest is plain JSON, and an input is one file, shared by its groups.
 - An extreme is what all of a group's limits allow together. With `n <= 100` and `m <= 10^6`, a simple
   graph's largest m is 4950, and that's not an error.
