@@ -13,6 +13,9 @@ pub data Case {
   limits: List<Limit> = [],
 }
 
+// An input that the coach typed, and the line of its heading.
+pub data Sample { line: Int, input: Input }
+
 pub data Description {
   task: Text = "",
   seed: Int = 0,
@@ -20,6 +23,7 @@ pub data Description {
   limits: List<Limit> = [],  // These hold in every group.
   groups: List<Group> = [],
   cases: List<Case> = [],
+  samples: List<Sample> = [],
 }
 
 pub spec fn Description.has_distinct_group_names(self) -> Bool {

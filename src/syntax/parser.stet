@@ -6,12 +6,21 @@ import /src/limits { Limit }
 import ./amounts { name_chars }
 import ./declarations
 import ./rules
+import ./samples
 
 pub data Mistake { message: Text }
 
-type Heading = task | seed | input | limits | group | case
+pub fn Mistake.at(line: Int, reason: Str) -> Mistake {
+  Mistake { message: "line {line}: {reason}" }
+}
 
-type Parser { description: Description = Description {}, headings: List<Heading> = [] }
+type Heading = task | seed | input | limits | group | case | sample
+
+type Parser {
+  description: Description = Description {},
+  headings: List<Heading> = [],
+  last_sample: samples.Section = samples.Section { heading_line: 0 },
+}
   claim @description.has_distinct_group_names()
 
 pub fn parse(text: Str) -> Description {
@@ -19,11 +28,12 @@ pub fn parse(text: Str) -> Description {
 
   var parser = Parser {}
   for at, line in text.trim_prefix("\u{feff}").lines() {
-    parser.read_line(at + 1, line.cut('#').0) catch e {
-      fail Mistake { message: "line {at + 1}: {e.message}" }
+    parser.read_line(at + 1, line.cut('#').0) catch scan.ParseError(e) {
+      fail Mistake.at(at + 1, e.message)
     }
   }
 
+  parser.end_section()
   if parser.missing_part() is some(part) {
     fail Mistake { message: "the description has no {part}" }
   }
@@ -42,15 +52,21 @@ fn Parser.read_line(edit self, number: Int, text: Str) {
   if text.is_blank() { return }
 
   var line = scan.new(text)
-  if text[0].is_space() { @read_indented(number, edit line) } else { @read_heading(edit line) }
+  if text[0].is_space() {
+    @read_indented(number, edit line)
+  } else {
+    @end_section()
+    @read_heading(number, edit line)
+  }
+
   if line.skip_to_token() is not none { fail line.error("unexpected `{line.rest.trim()}`") }
 }
 
-fn Parser.read_heading(edit self, edit line: Scanner) {
+fn Parser.read_heading(edit self, number: Int, edit line: Scanner) {
   heading = Heading.from_name(line.eat_word(name_chars)) else fail line.error(
-    "expected task, seed, input, limits, group or case. Other lines are indented"
+    "expected task, seed, input, limits, group, case or sample. Other lines are indented"
   )
-  if heading is not :group | :case and @headings.has(heading) {
+  if heading is not :group | :case | :sample and @headings.has(heading) {
     fail line.error("`{heading.name}` is given twice")
   }
 
@@ -61,6 +77,20 @@ fn Parser.read_heading(edit self, edit line: Scanner) {
     :input | :limits => {}
     :group => @read_group(edit line)
     :case => @read_case(edit line)
+    :sample => {
+      if @description.layout.parts.is_empty() {
+        fail line.error("a sample belongs after the input section")
+      }
+
+      @last_sample = samples.Section { heading_line: number }
+    }
+  }
+}
+
+// A sample is read once all its lines are known.
+fn Parser.end_section(edit self) {
+  if @headings.last() == :sample {
+    @description.samples.push(samples.read_sample(@last_sample, @description.layout))
   }
 }
 
@@ -106,7 +136,12 @@ fn Parser.read_indented(edit self, number: Int, edit line: Scanner) {
   var limit = Limit { line: number, text: line.text.trim(), rules: [] }
   heading = @headings.last() else :task
   limit.rules = match heading {
-    :task | :seed => fail line.error("an indented line belongs below input, limits, group or case")
+    :task | :seed =>
+      fail line.error("an indented line belongs below input, limits, group, case or sample")
+    :sample => {
+      @last_sample.lines.push(samples.Line { number, text: line.eat_until('\n') })
+      return
+    }
     :input => declarations.read_part(edit line, edit @description.layout)
     :limits | :group | :case => rules.read_rules(edit line, @description.layout)
   }

@@ -88,7 +88,7 @@ test "a column may be called length" {
 
 test "a word of the syntax can name any part, and changes nothing else" {
   word = each(
-    "task seed input limits group case line sequence columns graph tree".words().list()
+    "task seed input limits group case sample line sequence columns graph tree".words().list()
       + "length vertices edges weights is sorted path".words().list()
   )
   template = """
