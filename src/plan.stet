@@ -4,7 +4,7 @@ import sha256
 import ./description { Case, Description, Group }
 import ./graph_builder { BinaryTree }
 import ./layout { Input, Layout }
-import ./limits { has_row_with, meets_all }
+import ./limits { has_row_with, meets_all, obeys }
 import ./scope { Scope }
 import ./sequence_builder { Values }
 import ./ties { Difference }
@@ -58,7 +58,42 @@ pub fn plan_groups(description: Description) -> List<GroupPlan> {
     }
   }
 
+  check_samples(description, plans)
   plans
+}
+
+fn check_samples(description: Description, plans: [GroupPlan]) {
+  for at, sample in description.samples {
+    // Judging a shape takes memory for each vertex, and a mistyped number may ask for a billion.
+    is_small_enough = plans.any(plan => plan.find_excess(sample.input) is none)
+    if is_small_enough and not description.groups_of(sample.input).is_empty() { continue }
+
+    reasons = plans.map(plan => "\nin group {plan.name}, {plan.objection_to(sample.input)}")
+    fail Refusal { message: "line {sample.line}: sample {at + 1} fits no group:{reasons.join("")}" }
+  }
+}
+
+// Finds a number that's larger than in any input of the group.
+fn GroupPlan.find_excess(self, input: Input) -> Size? {
+  for number, largest in @scope.largest {
+    if input.numbers[number] > largest { return number }
+  }
+
+  none
+}
+
+// Says why an input isn't in the group. If it's too large, its graphs' shapes aren't judged.
+fn GroupPlan.objection_to(self, input: Input) -> Text {
+  excess = @find_excess(input)
+  for limit in @scope.limits {
+    for rule in limit.rules {
+      if excess is not none and rule is :graph_is(_, _) { continue }
+      if not obeys(input, rule) { return "it breaks line {limit.line}: {limit.text}" }
+    }
+  }
+
+  number = excess else panic("the input meets all of the group's limits")
+  "`{@scope.demands.numbers[number]}` can be at most {@scope.largest[number]}"
 }
 
 fn plan_group(description: Description, group: Group) -> GroupPlan {

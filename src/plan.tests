@@ -217,3 +217,49 @@ test "only pairs that the task or the group compares directly get differences, i
     == ["min y-x -3", "max y-x 0", "min z-y -18446744073709551615", "max z-y -1"]
   expect found[1].scope.differences.is_empty()
 }
+
+test "a sample has to fit some group, but needn't fit them all, or any case" {
+  sample = each("4 3\n 1 2\n 3 2\n 3 4", "4 4\n 1 2\n 3 2\n 3 4\n 4 1")
+  expect refusal("sample\n {sample}\ncase big\n n > 9") == "accepted"
+}
+
+test "a sample that breaks one of the task's limits is refused" {
+  (sample, limit) = each(
+    ("2 1\n 1 2", "line 6: 4 <= n <= 50"),
+    ("51 0", "line 6: 4 <= n <= 50"),
+    ("4 2\n 1 2\n 3 4", "line 7: g is simple connected"),
+    ("4 4\n 1 2\n 2 3\n 3 4\n 2 1", "line 7: g is simple connected"),
+    ("4 4\n 1 2\n 2 3\n 3 4\n 4 4", "line 7: g is simple connected"),
+  )
+  expect refusal("sample\n 4 3\n 1 2\n 2 3\n 3 4\nsample\n {sample}")
+    == "line 17: sample 2 fits no group:\n"
+      + "in group 1, it breaks {limit}\nin group 2, it breaks {limit}"
+}
+
+fn refusal_of_task(text: Str) -> Text {
+  _ = plan_groups(parser.parse("task t\n{text}")) catch Refusal(found) { return found.message }
+  "accepted"
+}
+
+test "a sample's tree has to be one" {
+  text = "input\n line n\n tree t vertices n\nsample\n 3\n 1 2\n 2 1\ngroup 1 points 1\n n <= 9"
+  expect refusal_of_task(text)
+    == "line 5: sample 1 fits no group:\nin group 1, it breaks line 4: tree t vertices n"
+}
+
+test "a sample that falls between the groups is refused" {
+  text = "input\n line n\nsample\n 5\ngroup a points 1\n 1 <= n < 5\ngroup b points 1\n 5 < n <= 9"
+  expect refusal_of_task(text) == """
+    line 4: sample 1 fits no group:
+    in group a, it breaks line 7: 1 <= n < 5
+    in group b, it breaks line 9: 5 < n <= 9
+    """
+}
+
+test "a sample with a billion vertices is refused without visiting them" {
+  text = "input\n line n m\n graph g vertices n edges m\nsample\n 1000000000 1\n 1 2\n"
+    + "group 1 points 1\n g is dag connected\n m <= 100"
+  expect refusal_of_task(text)
+    == "line 5: sample 1 fits no group:\nin group 1, `n` can be at most 101"
+  expect refusal_of_task(text + "\n n <= 50").ends_with("it breaks line 11: n <= 50")
+}
