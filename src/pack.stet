@@ -12,7 +12,7 @@ pub data Test {
   numbers: List<Int>,
   groups: List<Int>,        // Positions in the description's groups.
   extremes: List<Int>,      // Positions in the pack's extremes.
-  origins: List<Text>,      // Every recipe that gave this input.
+  origins: List<Text>,      // Every sample and recipe that gave this input.
   input: ProofOnly<Input>,  // What its file holds. It takes no memory.
 }
 
@@ -146,7 +146,7 @@ spec fn Pack.matches_handed_files(self) -> Bool {
   }
 }
 
-// Builds every planned test, and passes each new file to `write`.
+// Adds the samples, then builds every planned test, and passes each new file to `write`.
 pub fn generate<E>(description: Description, plans: [GroupPlan], write: fn(File) fails E) -> Pack {
   // No input is written twice, and no file is written over another.
   claim before hand_over(file, _) {
@@ -166,6 +166,12 @@ pub fn generate<E>(description: Description, plans: [GroupPlan], write: fn(File)
   }
 
   var pack = Pack(description, extremes.list(plans))
+  for at, sample in description.samples {
+    invariant pack.matches_handed_files()
+
+    if pack.add("sample {at + 1}", sample.input) is some(file) { hand_over(file, write) }
+  }
+
   for group, plan in plans {
     invariant pack.matches_handed_files()
     invariant every done in plans[..group] { pack.has_tests_for(done.recipes(description.seed)) }
