@@ -29,3 +29,9 @@ case long count 0
 case every-start count 0 groups 1 4
   l is distinct
   l < r
+
+sample
+  5 2
+  3 1 4 1 5
+  2 4
+  1 5

@@ -131,7 +131,17 @@ check(ranges, [20, 20, 20, 40], [
     ("4", "n=100000 q=99999", ["largest every-start"]),
 ])
 
-# These two packs are as they were before sequences could be compared, byte for byte.
-for name, digest in [("roads", "6d51e2b133533077"), ("sorting", "a7ac5a6d2d5908c2")]:
+assert Path("ranges/in/sum001.in").read_text() == "5 2\n3 1 4 1 5\n2 4\n1 5\n"
+
+Path("no-sample.pack").write_text((EXAMPLES / "ranges.pack").read_text().partition("\nsample")[0])
+subprocess.run([os.environ["PROGRAM"], "no-sample.pack", "no-sample"], check=True)
+
+# Byte for byte, the first two packs are as they were before sequences could be compared, and the
+# last as it was before there were samples.
+for name, digest in [
+    ("roads", "6d51e2b133533077"),
+    ("sorting", "a7ac5a6d2d5908c2"),
+    ("no-sample", "46a0af7defb92302"),
+]:
     contents = b"".join(path.read_bytes() for path in sorted(Path(name).rglob("*.*")))
     assert hashlib.sha256(contents).hexdigest().startswith(digest), name

@@ -47,9 +47,11 @@ def check_inputs(folder, manifest, validator):
         assert test["groups"] == [name for name, is_met in facts.groups.items() if is_met], test
         assert test["numbers"] == facts.numbers, test
 
-        # An origin is like "group 2: smallest" or "group 2: case star, random 1".
-        assert test["origins"], test
+        # An origin is like "sample 1", "group 2: smallest" or "group 2: case star, random 1".
+        assert test["origins"] and test["groups"], test
         for origin in test["origins"]:
+            if origin.startswith("sample "):
+                continue
             _, group, kind, *rest = origin.split()
             assert facts.groups[group.rstrip(":")], test
             assert kind != "case" or facts.cases[rest[0].rstrip(",")], test
