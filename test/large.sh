@@ -24,3 +24,8 @@ END
 test "$(head -n 1 out/in/big002.in)" = "1000000 999999"
 test "$(wc -l < out/in/big002.in)" -eq 1000001
 test "$(head -n 1 out/in/big003.in)" = "1414 998991"
+
+# The path, typed in as a sample, comes out as it went in.
+{ sed '/^case/,$d' large.pack; echo sample; sed 's/^/  /' out/in/big002.in; } > sample.pack
+"$PROGRAM" sample.pack sampled
+cmp out/in/big002.in sampled/in/big001.in

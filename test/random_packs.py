@@ -15,7 +15,7 @@ from brute_force import SMALL_LIMITS, allowed_by
 from judge import Facts, check_pack, corner, corner_text
 from model import LAYOUT, NUMBERS, SEQUENCES, meets_all, read_input
 
-Description = namedtuple("Description", "seed limits groups cases")
+Description = namedtuple("Description", "seed limits groups cases samples", defaults=[()])
 Case = namedtuple("Case", "count groups limits")
 
 WIDE_LIMITS = [
@@ -63,6 +63,7 @@ def text_of(description):
     for name, case in description.cases.items():
         groups = " ".join(["groups", *case.groups]) if case.groups else ""
         sections.append([f"case {name} count {case.count} {groups}", *case.limits])
+    sections += [["sample", *sample.splitlines()] for sample in description.samples]
     return "".join("\n  ".join(section) + "\n" for section in sections)
 
 
@@ -77,19 +78,20 @@ def facts_of(description, rows):
     )
 
 
-def build_and_judge(description):
-    """Returns the manifest and the table's values, or None if the description is refused."""
+def build_and_judge(description, refusal=b"no input meets"):
+    """Returns the manifest, the table's values and the inputs, or None if it's refused."""
     folder = Path("out")
     Path("random.pack").write_text(text_of(description))
     run = subprocess.run([os.environ["PROGRAM"], "random.pack", folder], capture_output=True)
     if run.returncode != 0:
-        assert run.returncode == 1 and b"no input meets" in run.stderr, run
+        assert run.returncode == 1 and refusal in run.stderr, run
         assert not folder.exists()
         return None
 
-    pack = check_pack(folder, lambda rows: facts_of(description, rows))
+    manifest, table = check_pack(folder, lambda rows: facts_of(description, rows))
+    inputs = [(folder / test["file"]).read_text() for test in manifest["tests"]]
     shutil.rmtree(folder)
-    return pack
+    return manifest, table, inputs
 
 
 def true_extremes(description):
@@ -123,7 +125,7 @@ def compare_with_brute_force(description):
     expected, pack = true_extremes(description), build_and_judge(description)
     assert (pack is None) == (expected is None), "wrongly refused" if expected else "not refused"
     if pack:
-        manifest, table = pack
+        manifest, table, _ = pack
         assert table == expected, table.items() ^ expected.items()
 
         origins = [origin for test in manifest["tests"] for origin in test["origins"]]
@@ -131,6 +133,45 @@ def compare_with_brute_force(description):
             start = f"group {group}: case {name}, random"
             count = case.count if (group, f"largest {name}") in expected else 0
             assert sum(origin.startswith(start) for origin in origins) == count, start
+    return pack
+
+
+def nudged(rng, text):
+    """Returns the input with one of its numbers moved by 1."""
+    rows = [line.split() for line in text.splitlines()]
+    row = rng.choice([row for row in rows if row])
+    at = rng.randrange(len(row))
+    row[at] = str(int(row[at]) + rng.choice([-1, 1]))
+    return "".join(" ".join(row) + "\n" for row in rows)
+
+
+def fits_a_group(description, text):
+    try:
+        facts = facts_of(description, [list(map(int, line.split())) for line in text.splitlines()])
+    except (AssertionError, StopIteration, ValueError):  # It breaks the layout or a task's limit.
+        return False
+    return any(facts.groups.values())
+
+
+def try_samples(description):
+    """Types in some of the pack's own inputs, and near misses of them, as its samples."""
+    pack = build_and_judge(description)
+    if pack:
+        _, table, generated = pack
+        rng = random.Random(description.seed)
+        samples = rng.choices(generated, k=2)
+        for text in [nudged(rng, rng.choice(generated)) for _ in range(8)]:
+            if fits_a_group(description, text):
+                samples.append(text)
+            else:
+                wrong = description._replace(samples=[text])
+                assert build_and_judge(wrong, refusal=b"testpack: line ") is None, text
+
+        rng.shuffle(samples)
+        manifest, new_table, inputs = build_and_judge(description._replace(samples=samples))
+        assert inputs == list(dict.fromkeys(samples + generated)) and new_table == table, samples
+        for number, text in enumerate(samples, 1):
+            assert f"sample {number}" in manifest["tests"][inputs.index(text)]["origins"], text
     return pack
 
 
@@ -149,3 +190,5 @@ def search(seeds, limits, check):
 first, count = map(int, sys.argv[1:] or (0, 120))
 search(range(first, first + count), WIDE_LIMITS, build_and_judge)
 search(range(first, first + count), SMALL_LIMITS, compare_with_brute_force)
+for limits in (WIDE_LIMITS, SMALL_LIMITS):
+    search(range(first, first + count // 2), limits, try_samples)
