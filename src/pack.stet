@@ -1,9 +1,9 @@
 // Numbers the tests, and keeps one of each. A pack remembers only facts about its tests, so just
 // one input has to be in memory at a time.
 import sha256
-import ./description { Description }
+import ./description { Description, Sample }
 import ./extremes { Extreme }
-import ./layout { Input }
+import ./layout { Input, Layout }
 import ./plan { GroupPlan, Recipe }
 
 pub data Test {
@@ -126,10 +126,16 @@ pub fn Pack.tests_in(self, group: Int) -> List<Test> {
   @tests.values().filter(test => test.groups.has(group))
 }
 
-spec fn Pack.has_tests_for(self, recipes: [Recipe]) -> Bool {
-  every recipe in recipes {
-    @has_file(@description.layout.render(recipe.build(@description.layout)))
-  }
+spec fn Pack.has_test_for(self, recipe: Recipe) -> Bool {
+  @has_file(@description.layout.render(recipe.build(@description.layout)))
+}
+
+// The digests of the samples' files, in the order typed and without repeats.
+spec fn digests_of(samples: [Sample], layout: Layout) -> [[u8; 32]] {
+  last = samples.last() else return []
+  earlier = digests_of(samples[..samples.size - 1], layout)
+  digest = sha256.sha256(layout.render(last.input))
+  if earlier.has(digest) { earlier } else { earlier + [digest] }
 }
 
 // The file has the name of one of the tests, and holds that test's input.
@@ -146,6 +152,24 @@ spec fn Pack.matches_handed_files(self) -> Bool {
   }
 }
 
+// Where a test comes from. A sample is named by its position in the description.
+type Source = sample(Size) | recipe(Recipe)
+
+fn list_sources(description: Description, plans: [GroupPlan]) -> List<Source> {
+  claim every at in 0..description.samples.size {
+    result.get(at) is some(:sample(place)) and place == at
+  }
+
+  claim every plan in plans {
+    every recipe in plan.recipes(description.seed) {
+      any source in result { source is :recipe(listed) and identical(listed, recipe) }
+    }
+  }
+
+  List.filled_by(description.samples.size, at => Source.sample(at))
+    + plans.flat_map(plan => plan.recipes(description.seed).map(recipe => Source.recipe(recipe)))
+}
+
 // Adds the samples, then builds every planned test, and passes each new file to `write`.
 pub fn generate<E>(description: Description, plans: [GroupPlan], write: fn(File) fails E) -> Pack {
   // No input is written twice, and no file is written over another.
@@ -157,7 +181,9 @@ pub fn generate<E>(description: Description, plans: [GroupPlan], write: fn(File)
 
   // No planned test is lost, and the pack has just the tests that were written.
   claim if succeeds {
-    every plan in plans { result.has_tests_for(plan.recipes(description.seed)) }
+    every plan in plans {
+      every recipe in plan.recipes(description.seed) { result.has_test_for(recipe) }
+    }
   }
 
   claim if succeeds { result.matches_handed_files() }
@@ -165,27 +191,30 @@ pub fn generate<E>(description: Description, plans: [GroupPlan], write: fn(File)
     identical(result.description, description) and result.extremes == extremes.list(plans)
   }
 
+  // No sample is lost either, and they come first.
+  spec typed = digests_of(description.samples, description.layout)
+  claim if succeeds { result.tests.keys().starts_with(typed) }
+
+  sources = list_sources(description, plans)
   var pack = Pack(description, extremes.list(plans))
-  for at, sample in description.samples {
+  for at, source in sources {
     invariant pack.matches_handed_files()
-
-    if pack.add("sample {at + 1}", sample.input) is some(file) { hand_over(file, write) }
-  }
-
-  for group, plan in plans {
-    invariant pack.matches_handed_files()
-    invariant every done in plans[..group] { pack.has_tests_for(done.recipes(description.seed)) }
-
-    recipes = plan.recipes(description.seed)
-    for at, recipe in recipes {
-      invariant pack.matches_handed_files()
-      invariant every done in plans[..group] { pack.has_tests_for(done.recipes(description.seed)) }
-      invariant pack.has_tests_for(recipes[..at])
-
-      if pack.add(recipe.origin, recipe.build(description.layout)) is some(file) {
-        hand_over(file, write)
-      }
+    invariant every done in sources[..at] {
+      if done is :recipe(recipe) { pack.has_test_for(recipe) }
     }
+
+    invariant if at <= description.samples.size {
+      pack.tests.keys() == digests_of(description.samples[..at], description.layout)
+    } else {
+      pack.tests.keys().starts_with(typed)
+    }
+
+    added = match source {
+      :sample(place) => pack.add("sample {place + 1}", description.samples[place].input)
+      :recipe(recipe) => pack.add(recipe.origin, recipe.build(description.layout))
+    }
+
+    if added is some(file) { hand_over(file, write) }
   }
 
   pack

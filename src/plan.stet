@@ -50,6 +50,14 @@ pub fn plan_groups(description: Description) -> List<GroupPlan> {
       and every at, group in description.groups { result[at].follows(description, group) }
   }
 
+  // No sample breaks a promise of the task, and some group scores each one.
+  claim if succeeds {
+    every sample in description.samples {
+      meets_all(sample.input, description.limits)
+        and any group in description.groups { meets_all(sample.input, group.limits) }
+    }
+  }
+
   plans = description.groups.map(group => plan_group(description, group))
   for case in description.cases {
     if plans.all(plan => plan.skipped.has(case.name)) {
