@@ -82,7 +82,24 @@ either one alone has shapes, and then any shapes, or several do and their only s
 Any other mix, in a group or in a case within one, is refused as "not supported", with exit code 1
 and the lines of those shapes, even if some input would meet it.
 
+Each **sample** from the statement is a section of its own, anywhere after `input`:
+
+    sample
+      3 2
+      1 2 7
+      3 2 5
+
+Its lines are one whole input, in plain decimal integers of 64 bits. Comments, blank lines and extra
+spaces are ignored, so type no line for an empty sequence. It's a mistake, reported with its line's
+number, if a line has too few or too many numbers or anything else, names a vertex that the graph
+doesn't have, or is one too many. For a missing line, you get the heading's number.
+
 ## The tests that you get
+
+The samples come first, in the order typed, with the origins "sample 1", "sample 2" and so on. Their
+files are laid out like the others, and nothing in them is shuffled. Like any test, a sample is in
+just the groups whose limits it meets, is listed in the table where it reaches an extreme, and is
+written once if it's repeated. One that breaks the task's limits, or fits no group, is refused.
 
 Sizes are the numbers that count items, vertices or edges. Each **group** gets its smallest input,
 and its largest with random, lowest and highest items. For each number, it also gets a large input
@@ -140,6 +157,7 @@ more allowed. It never happens if you state a limit of at most 2^30 for each gra
 | A test is in a group if, and only if, it meets each limit of the task and of that group. Every one of its rows meets each of their comparisons. | Reading the limits from the description is only tested. |
 | Each group's smallest and largest test are planned, under all of the task's and the group's limits. So is the largest test of each case that it takes, under that case's too. It takes every case that names it. Each extreme difference that was found has a test at the largest numbers, and a row in the table. | Working out those sizes and differences, which other cases a group takes, and the rest of the plan are only tested. |
 | Every planned input is saved unless it's a repeat. No input or file name is used twice, and the numbering has no gaps. | A repeat is a file with the same SHA-256. Turning an input into text and putting it on the disk are only tested, as is the absence of stray files. |
+| The samples are the first tests, in their order and without repeats. Each meets the task's limits, and those of at least one group. | Reading a sample's lines is only tested, and so is that a sample that fits a group is never refused. |
 | `manifest.json` has each group with its points, and each test. Both of its lists put a test in exactly the groups that it's in. | A test's numbers and origins are only tested. |
 | A row of `extremes.txt` lists exactly the tests of its group that reach its extreme. For "largest CASE", they meet the case's limits too. Joining their numbers into ranges adds and drops none. | It's only tested that a row's value is the true extreme, that some test reaches it, that sequences have their rows, and how the table is printed. |
 
@@ -157,10 +175,13 @@ either check failed, the program would stop and leave no pack.
   of all small inputs, and against the exact sizes of two complete graphs whose edges are tied.
 - For 400 random descriptions with comparisons, against a search of all inputs: the refusals, the
   extremes, the lowest and the highest tests, and the rows of each difference's test.
+- That a sample's file has exactly the numbers typed, and that adding samples changes no generated
+  test. 120 random descriptions are tried, with their own inputs and near misses of them as samples.
 - That random rows favour neither end, by statistical tests on fixed seeds.
 - That shuffling hides how paths, stars, caterpillars, binary and random trees are built, and the
   order and directions of a `dag`. These are statistical tests on fixed seeds.
 - Which tests get a random binary tree, how deep it is, and that each one of up to 10 vertices comes
   up.
-- That a seed always gives the same pack, and that two examples' packs never change.
+- That a seed always gives the same pack, and that the examples' packs, without samples, never
+  change.
 - Saving, with crashes, failing disks and two runs at once.
