@@ -148,25 +148,34 @@ more allowed. It never happens if you state a limit of at most 2^30 for each gra
 
 ## What's proved, and what isn't
 
-**Proved,** for every run that finishes:
+The program reads a description, makes the pack's tests as numbers in memory, and saves them as
+files. The proofs cover the middle step, in every run that finishes. These are only tested, and all
+the rules below rely on them:
 
-| What holds | Where the proof stops |
+- reading the description, including its limits and samples
+- turning a test into text, and that the folder gets the whole pack that was made and nothing else
+- that only impossible requests are refused, apart from those too large or not supported
+
+**Proved:**
+
+| What holds | What's only tested |
 |-|-|
-| The check for each graph shape accepts exactly the graphs that have it. A tree has no loop, repeated edge or cycle. | `path`, `cycle` and `caterpillar` are defined as connected, with certain numbers of edges at each vertex. That this gives one line, ring or spine is tested on small graphs. For `dag`, see also below. |
-| The check for each sequence shape accepts exactly the sequences that have it, including the count for `nearly_sorted`. | |
-| A test is in a group if, and only if, it meets each limit of the task and of that group. Every one of its rows meets each of their comparisons. | Reading the limits from the description is only tested. |
-| Each group's smallest and largest test are planned, under all of the task's and the group's limits. So is the largest test of each case that it takes, under that case's too. It takes every case that names it. Each extreme difference that was found has a test at the largest numbers, and a row in the table. | Working out those sizes and differences, which other cases a group takes, and the rest of the plan are only tested. |
-| Every planned input is saved unless it's a repeat. No input or file name is used twice, and the numbering has no gaps. | A repeat is a file with the same SHA-256. Turning an input into text and putting it on the disk are only tested, as is the absence of stray files. |
-| The samples are the first tests, in their order and without repeats. Each meets the task's limits, and those of at least one group. | Reading a sample's lines is only tested, and so is that a sample that fits a group is never refused. |
-| `manifest.json` has each group with its points, and each test. Both of its lists put a test in exactly the groups that it's in. | A test's numbers and origins are only tested. |
-| A row of `extremes.txt` lists exactly the tests of its group that reach its extreme. For "largest CASE", they meet the case's limits too. Joining their numbers into ranges adds and drops none. | It's only tested that a row's value is the true extreme, that some test reaches it, that sequences have their rows, and how the table is printed. |
+| A graph passes the check for a shape exactly if it has that shape. A tree has no loop, repeated edge or cycle. | That a `path`, `cycle` or `caterpillar` is one line, ring or spine. The proof says that it's connected, with the right numbers of edges at each vertex. |
+| A sequence passes the check for a shape exactly if it has that shape, including the count for `nearly_sorted`. | |
+| A test is in a group exactly if it meets every limit of the task and of that group. Comparisons hold in every row. | |
+| Each group gets a test at the smallest numbers that were found for it, one at the largest, and one for each extreme difference that was found. | That those are the true extremes, and that the group gets its other tests, such as the random ones. |
+| A case gets its largest test in each group that it names, and in any other that it's built for. | That this is the true largest, and which groups a case without `groups` skips. |
+| A test is left out only as a repeat, which is a file with the same SHA-256. No input or file name is used twice, and the numbering has no gaps. | |
+| The samples are the first tests, in order and without repeats. Each meets the task's limits, and those of at least one group. | |
+| `manifest.json` has each group with its points, and each test. A group's list of tests and a test's list of groups are both right. | A test's numbers and origins. |
+| The tests that are picked for a row of `extremes.txt` are exactly those of its group that reach its extreme. For "largest CASE", they meet the case's limits too. Each extreme difference that was found has a row. | That a row's value is the true extreme, that some test reaches it, and that each sequence has its rows. Also printing the table, with its values and its ranges such as `3-5`. |
 
-**Checked on every run:** the builders aren't proved. Before it's written, each test is checked
-against its sizes, and all the limits and any difference that it was built for. And before a graph
-is ruled not to be a `dag`, the cycle that the graph library found is checked against its edges. If
-either check failed, the program would stop and leave no pack.
+**Checked on every run:** building a test isn't proved. Before it's written, each generated test is
+checked against its sizes, and all the limits and any difference that it was built for. And before a
+graph is ruled not to be a `dag`, the cycle that was found is checked against its edges. If either
+check failed, the program would stop and leave no pack.
 
-**Only tested:**
+**What the tests cover:**
 - Reading a description and its amounts.
 - The written packs, by validators in Python that share no code with the program. For the examples
   and 240 random descriptions of one layout, they hold each file to the group and the case that it
