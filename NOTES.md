@@ -1,12 +1,5 @@
 # Notes
 
-## Open questions
-- Should a sample count in a group whose limits it breaks? The ticket adds samples to "the groups'
-  tests", but rule 2 outranks it, so a sample joins just the groups whose limits it meets. A
-  solution that fails it can still get the other groups' points.
-- Should a sample that meets the task's limits, but no group's, be written unscored? For now it's
-  refused, like a case that fits no group, since a solution could fail it and get every point.
-
 ## Rules that must always hold
 1. Every property that I ask for holds exactly: my trees are connected, and my simple graphs have no
    loops or repeated edges. That goes for samples too: one that breaks the task's limits is refused.
