@@ -1,4 +1,5 @@
 // These tests run the real main on a simulated machine.
+import file_details
 import json
 import server/scenarios {
   CommandResult, check_all_or_nothing, check_concurrent, read_file, run_command, write_file,
@@ -114,6 +115,25 @@ test "a folder that is in use is left alone" with scenarios {
     write_file("out/notes", "mine")
     expect run_command("counting out").exit_code == 2
     expect read_file("out/notes") == "mine" and read_file("out/manifest.json") is none
+  })
+}
+
+// Makes `out`, an empty folder that's shared with group 50.
+fn make_shared_folder(mode: Int = 0o2770) {
+  file_details.make_folder("out", 0o700)
+  file_details.chown("out", none, 50)
+  file_details.chmod("out", mode)
+}
+
+fn group_and_mode(path: Path) -> (Int, Int)? {
+  file_details.metadata(path, follow: false).map(found => (found.group, found.mode))
+}
+
+test "an empty folder keeps its group and its permission bits" with scenarios {
+  with_tool(() => {
+    make_shared_folder()
+    expect run_command("trees out").exit_code == 0 and read_file("out/in/drz001.in") is not none
+    expect group_and_mode("out") == (50, 0o2770)
   })
 }
 
