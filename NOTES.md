@@ -24,6 +24,8 @@
 10. A sample's file has exactly the numbers that I typed, in that order. The samples come first, in
     the order typed, and each is in at least one group.
 11. Adding a sample changes the contents of no generated test.
+12. Writing a pack into my empty folder never changes who can enter it. Nobody who couldn't enter it
+    can read a test, even during a run or after a killed one.
 
 ## Other rules
 - Numbers are signed 64-bit integers. In each group, every number and sequence needs a lower and an
@@ -60,3 +62,5 @@
 - Adding a case or a group leaves the contents of the other tests alone, but may renumber them.
 - The seed is 0 unless one is given. Points needn't add up to 100.
 - Files count as the same if their SHA-256 is.
+- An empty folder is replaced by one with the same access, and loses its other extended attributes.
+  Its access is last compared just before the pack is synced, so a change after that is undone.

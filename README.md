@@ -19,7 +19,19 @@ command line or a file that can't be read or written. If only the printed summar
 is kept, and the code is 101, or 141 for a closed pipe.
 
 Name the folder itself, inside one that exists, and not `.` or a link. A run that's killed leaves
-`.partial-tree-of-NAME` beside it, which the next run for that folder removes.
+`.partial-tree-of-NAME` beside it, which only you can enter, and which the next run for that folder
+removes.
+
+An empty folder has to be your own. It keeps its group, its permission bits and its ACL, including
+the default ACL that it passes on, whatever your umask. The files in it get the group and the
+permissions of any file that you'd make there, so with umask 077 and no default ACL, only you can
+read them. The run is refused with exit code 2, and the folder is left as it was, if:
+
+- you can't give a folder that group or its set-group-ID bit, as when you aren't in the group
+- its ACL or permission bits can't be copied, as with any ACL on macOS
+- its owner may not read, write and enter it, unless that's root
+- its name has more than 238 bytes
+- it's made, removed or given other permissions while the tests are being built
 
 ## A description
 
@@ -194,3 +206,5 @@ check failed, the program would stop and leave no pack.
 - That a seed always gives the same pack, and that the examples' packs, without samples, never
   change.
 - Saving, with crashes, failing disks and two runs at once.
+- That an empty folder keeps who may enter it, on Linux, for 220 random mixes of groups, modes, ACLs
+  and umasks, and that an unfinished or killed run's tests are private.

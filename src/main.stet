@@ -2,6 +2,7 @@
 import cli
 import error
 import io
+import ./access
 import ./output
 import ./pack { Pack }
 import ./plan { GroupPlan }
@@ -50,6 +51,8 @@ fn main() -> u8 {
     return match failure {
       parser.Mistake(mistake) => report(1, mistake.message)
       plan.Refusal(refusal) => report(1, refusal.message)
+      access.Problem(problem) =>
+        report(2, "{options.folder.path()}: can't keep who may enter it, as {problem.reason}")
       io.Error(e) => report(2, "{e}")
       error.Error(e) => report(2, e.operator_message())
     }

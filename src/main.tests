@@ -137,12 +137,41 @@ test "an empty folder keeps its group and its permission bits" with scenarios {
   })
 }
 
+test "a folder whose access can't be kept is left as it was" with scenarios {
+  with_tool(() => {
+    (mode, reason) = each(
+      (0o2770, "you aren't allowed to give a folder its group"),
+      (0o550, "its owner isn't allowed to read, write and enter it"),
+    )
+    make_shared_folder(mode)
+    file_details.chown("out", 1000, none)
+    scenarios.main_host().edit_disk(disk => {
+      disk.user = 1000
+      disk.group = 1000
+    })
+
+    expect run_command("trees out") == CommandResult {
+      exit_code: 2,
+      stderr: "testpack: out: can't keep who may enter it, as {reason}\n",
+    }
+
+    expect group_and_mode("out") == (50, mode) and io.list_names("out").is_empty()
+    expect group_and_mode(".partial-tree-of-out") is none
+  })
+}
+
 test "whatever fails, there is a whole pack or none" with scenarios {
-  with_tool(() => check_all_or_nothing("trees out"))
+  with_tool(() => {
+    if each(false, true) { make_shared_folder() }
+    check_all_or_nothing("trees out")
+  })
 }
 
 test "two runs at once don't mix their packs" with scenarios {
-  with_tool(() => check_concurrent("trees out", "counting out", busy: ["busy"]))
+  with_tool(() => {
+    if each(false, true) { make_shared_folder() }
+    check_concurrent("trees out", "counting out", busy: ["busy"])
+  })
 }
 
 // Runs the tool once, on a description with this text.

@@ -1,6 +1,7 @@
 // Saves a pack as a folder, which appears whole or not at all.
 import file_trees { TreeWriter }
 import system
+import ./access
 import ./description { Description }
 import ./extremes_table
 import ./manifest
@@ -34,10 +35,12 @@ pub fn save(folder: Path, description: Description, plans: [GroupPlan]) -> Pack 
 
   var saved = Pack(description, [])
   file_trees.save_tree_with(folder, options, tree => {
+    handover = access.hand_over(folder)
     tree.add_folder("in")
     saved = pack.generate(description, plans, file => write(edit tree, file))
     write(edit tree, manifest.file(saved))
     write(edit tree, extremes_table.file(saved))
+    handover.confirm(folder)
   })
 
   saved

@@ -72,14 +72,18 @@ def fill_and_compare(out, twin):
         assert ours == expected, (out / name, ours, expected)
 
 
+def pause_while_writing(run, out):
+    while not any(out.parent.rglob("t001.in")):
+        assert run.poll() is None
+        time.sleep(0.005)
+    run.send_signal(signal.SIGSTOP)
+
+
 def kill_while_writing(out, twin):
     """Checks the run as it's writing a test, and again once it has been killed."""
     run = subprocess.Popen([os.environ["PROGRAM"], "endless.pack", out])
     try:
-        while not any(out.parent.rglob("t001.in")):
-            assert run.poll() is None
-            time.sleep(0.005)
-        run.send_signal(signal.SIGSTOP)
+        pause_while_writing(run, out)
         check_is_hidden(out, twin)
     finally:
         run.kill()
@@ -117,9 +121,24 @@ for seed in range(200, 220):
     # A leftover that has been opened up is never removed, so the next run has to work around it.
     is_opened_up = seed % 4 == 0
     if is_opened_up:
-        (out.parent / ".partial-tree-of-out").chmod(0o755)
+        leftover = out.parent / ".partial-tree-of-out"
+        leftover.chmod(leftover.stat().st_mode | 0o055)
     fill_and_compare(out, twin)
     assert is_opened_up or sorted(os.listdir(out.parent)) == ["out", "twin"]
+
+# Closing a folder during a run, or making one in a new folder's place, isn't undone.
+Path("slow.pack").write_text(TREES + " n = 10^5\ncase c count 100\n")
+for name in ("closed", "appeared"):
+    out = Path(name, "out")
+    (out if name == "closed" else out.parent).mkdir(0o755, parents=True)
+    run = subprocess.Popen([os.environ["PROGRAM"], "slow.pack", out], stderr=subprocess.PIPE)
+    pause_while_writing(run, out)
+    out.mkdir(exist_ok=True)
+    out.chmod(0o710)
+    before = access_of(out)
+    run.send_signal(signal.SIGCONT)
+    assert b"during the run" in run.communicate()[1] and run.returncode == 2
+    assert access_of(out) == before and list(out.parent.rglob("*")) == [out]
 
 # A new folder is like any other that's made in its place.
 for seed in range(220, 260):
