@@ -466,3 +466,17 @@ test "a wrong sample names the line at fault, and nothing is written" with scena
     expect read_file("out/manifest.json") is none and read_file("out/in/t001.in") is none
   })
 }
+
+test "a sample may have a billion vertices" with scenarios {
+  with_tool(() => {
+    text = "task t\ninput\n line n m\n graph g vertices n edges m\n"
+      + "limits\n 2 <= n <= 10^9\n 1 <= m <= 1000\n g is simple dag\n"
+      + "group 1 points 30\n g is path\ngroup 2 points 70\n"
+      + "sample\n 1000000000 2\n 1000000000 7\n 7 1"
+    expect run_on(text) == printed([
+      "group 1 (30 points): 2 tests",
+      "group 2 (70 points): 6 tests",
+      "wrote 6 inputs, and left out 1 repeat",
+    ])
+  })
+}
