@@ -1,4 +1,6 @@
 import sim
+import tasks
+import ./graphs { Shape }
 import ./syntax/parser
 
 const two_groups = "task abc\ninput\n line n\ngroup 1 points 30\n n <= 5\ngroup 2 points 70"
@@ -65,4 +67,29 @@ test "any description is refused, or gives every group a test at each of its ext
   for at, extreme in pack.extremes {
     expect pack.tests_in(extreme.group).any(test => test.extremes.has(at))
   }
+}
+
+type ManyVertices = Int where 1_000_000 < it <= graphs.max_size
+type FewEdges = Int where 3 <= it <= 40
+
+// The files have a few kilobytes in all, so anything that keeps even a byte for each vertex fails.
+test "whatever the shapes, memory follows the files and not the number of vertices" (
+  vertices: ManyVertices,
+  edges: FewEdges,
+) {
+  // Every test is built with some of the shapes, and judged for them all.
+  var text = "task t\ninput\n line n m\n graph g vertices n edges m\n"
+    + "limits\n n <= {vertices}\n m <= {edges}\ngroup any points 1\n"
+    + "sample\n {vertices} 1\n {vertices} 1\ncase both count 0\n g is simple dag\n"
+  for shape in Shape.all {
+    text.add("group {shape.name} points 1\n g is {shape.name}\n")
+  }
+
+  description = parser.parse(text)
+  largest = tasks.isolated(limits: tasks.Limits { memory: 1_000_000 }, () => {
+    pack = generate(description, plan.plan_groups(description), _ => {})
+    pack.tests.values().count(test => test.numbers == [vertices, edges])
+  })
+
+  expect largest >= 5
 }
