@@ -12,8 +12,9 @@
 5. Every group has tests at its limits, and the table lists only extremes that a test really
    reaches. Each one, of a number, an item or a difference, is the true one: no input of the group
    goes past it.
-6. The same description and seed always give the same pack. One that was accepted before sequences
-   could be compared, or before there were samples, gives the pack that it gave then, byte for byte.
+6. The same description and seed always give the same pack. One that an earlier version accepted
+   gives the pack that it gave then, byte for byte. The exception is a generated test with a graph
+   of more than 10^6 vertices, and more than ten times as many vertices as edges.
 7. I get a whole pack or none, and no file of mine is lost.
 8. Limits on items never silently leave a group or a case with only empty sequences. If its numbers
    and shapes would let a sequence have an item, and no input has one there, it's impossible.
@@ -31,6 +32,9 @@
 - Numbers are signed 64-bit integers. In each group, every number and sequence needs a lower and an
   upper limit, stated or implied. A size above 2^30, the graph library's limit, is refused, and one
   input has to fit in memory.
+- Time and memory follow the size of the files, however large a graph's vertex numbers are. But a
+  generated graph of up to 10^6 vertices has them all shuffled, for rule 6, which takes up to about
+  20 ms and 16 MB however few its edges are.
 - A graph has at least one vertex. A sequence may be empty, unless a limit forbids it, and then it
   meets every limit on its items.
 - Rule 8 counts the limits on every sequence's items. If `a` has length n and `b` has length n - 3,

@@ -138,7 +138,8 @@ usually has several hundred edges. In every other test, including a case's large
 test, such a graph is the balanced tree.
 
 Vertex labels, the order of edges and their directions are shuffled. A `dag`'s edges follow a random
-order of its vertices, except that a `dag path` is one long chain.
+order of its vertices, except that a `dag path` is one long chain. A graph with few edges may have
+up to 2^30 vertices. Its labels are spread at random over all of them, at no extra cost.
 
 A group that no input fits is refused. So is a case that fits no group, or misses one that it names.
 With `m > 4950` added to group 1 above, you get:
@@ -201,6 +202,8 @@ check failed, the program would stop and leave no pack.
 - That random rows favour neither end, by statistical tests on fixed seeds.
 - That shuffling hides how paths, stars, caterpillars, binary and random trees are built, and the
   order and directions of a `dag`. These are statistical tests on fixed seeds.
+- That memory follows the size of the files, for every shape with up to 2^30 vertices, and that such
+  a graph's labels are spread evenly.
 - Which tests get a random binary tree, how deep it is, and that each one of up to 10 vertices comes
   up.
 - That a seed always gives the same pack, and that the examples' packs, without samples, never

@@ -3,7 +3,12 @@
 // Until its directions are shuffled, every edge leads from its lower end to its higher one. So each
 // pair has one spelling, and a path is a chain.
 import random { Rng }
+import ./draws
 import ./graphs { Count, Edge, Graph, Shape }
+
+// Up to this many vertices, even a sparse graph has them all shuffled, so that its seed gives the
+// same test as it always has.
+const always_shuffled = 1_000_000
 
 // Which tree a `binary` graph is, if its other shapes leave that open.
 pub type BinaryTree = balanced | random
@@ -20,14 +25,26 @@ pub fn build(edit rng: Rng, request: Request) -> Graph {
   var edges = request.skeleton(edit rng)
   if edges.size < request.edges { request.fill(edit rng, edit edges) }
 
-  // A solution mustn't be able to learn the construction from the labels, or from the edges' order
-  // or directions.
-  labels = random_order(edit rng, request.vertices)
+  // allow(slow-guard): it's one pass over the edges, once for each graph.
+  graph = Graph { vertices: request.vertices, edges }
+  if graph.vertices <= always_shuffled or not graph.is_sparse() {
+    return request.disguise(edit rng, graph.edges, List.filled_by(graph.vertices, vertex => vertex))
+  }
+
+  compact = graph.without_isolated()
+  labels = draws.different(edit rng, 0, graph.vertices - 1, compact.vertices)
+  request.disguise(edit rng, compact.edges, labels)
+}
+
+// A solution mustn't be able to learn the construction from the labels, or from the edges' order or
+// directions. There's a label for each vertex that the edges may name.
+fn Request.disguise(self, edit rng: Rng, take edges: List<Edge>, take labels: List<Int>) -> Graph {
+  rng.shuffle(edit labels)
   rng.shuffle(edit edges)
-  request.shuffle_directions(edit rng, edit edges)
+  @shuffle_directions(edit rng, edit edges, labels.size)
   for edit edge in edges { edge = Edge { from: labels[edge.from], to: labels[edge.to] } }
 
-  Graph { vertices: request.vertices, edges }
+  Graph { vertices: @vertices, edges }
 }
 
 fn random_order(edit rng: Rng, vertices: Count) -> List<Int> {
@@ -37,13 +54,13 @@ fn random_order(edit rng: Rng, vertices: Count) -> List<Int> {
 }
 
 // A dag that's a path is left as one chain, which is how a coach asks for the deepest dag.
-fn Request.shuffle_directions(self, edit rng: Rng, edit edges: [Edge]) {
+fn Request.shuffle_directions(self, edit rng: Rng, edit edges: [Edge], vertices: Count) {
   if not @shapes.has(:dag) {
     for edit edge in edges {
       if rng.below(2) == 0 { swap(edit edge.from, edit edge.to) }
     }
   } else if not @shapes.has(:path) {
-    ranks = random_order(edit rng, @vertices)
+    ranks = random_order(edit rng, vertices)
     for edit edge in edges {
       if ranks[edge.from] > ranks[edge.to] { swap(edit edge.from, edit edge.to) }
     }

@@ -166,3 +166,20 @@ test "any tree with at most three edges at each vertex can come up" {
 
   expect found.size == count
 }
+
+test "a sparse graph's labels are spread evenly, and don't show its directions or its order" {
+  vertices = each(1_000_001, graphs.max_size)
+  shapes: List<Shape> = each([], [:simple], [:loopless, :dag])
+  graph = built(1, vertices, 4000, shapes)
+  expect graph.vertices == vertices and graph.edges.size == 4000
+  expect shapes.all(shape => graph.has_shape(shape))
+
+  ends = graph.edges.flat_map(edge => [edge.from, edge.to])
+  for tenth in 0..10 {
+    expect 690 <= ends.count(end => end * 10 / vertices == tenth) <= 910
+  }
+
+  expect is_about_half(ends.count(end => end % 2 == 0), 8000)
+  expect is_about_half(ends[..4000].count(end => end < vertices / 2), 4000)
+  expect is_about_half(graph.edges.count(edge => edge.from < edge.to), 4000)
+}

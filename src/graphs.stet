@@ -87,6 +87,10 @@ spec fn Graph.is_round_trip(self, stops: [u32]) -> Bool {
     and every at in 0..stops.size { @has_arrow(stops[at], stops.get(at + 1) else stops[0]) }
 }
 
+spec fn Graph.has_round_trip(self) -> Bool {
+  any stops: [u32] { @is_round_trip(stops) }
+}
+
 pub fn Graph.has_shape(self, shape: Shape) -> Bool {
   claim if shape is :loopless {
     result == every edge in @edges { edge.from != edge.to }
@@ -130,7 +134,8 @@ pub fn Graph.has_shape(self, shape: Shape) -> Bool {
     :simple => @is_simple()
     :connected => @is_connected()
     :complete => @is_complete()
-    :cycle => @vertices >= 3 and @degrees().all(degree => degree == 2) and @is_connected()
+    :cycle => @is_cycle()
+    :dag if @is_sparse() => @without_isolated().has_no_directed_cycle()
     :dag => @has_no_directed_cycle()
     :tree => @is_tree()
     :path => @is_tree() and @degrees().all(degree => degree <= 2)
@@ -138,6 +143,31 @@ pub fn Graph.has_shape(self, shape: Shape) -> Bool {
     :caterpillar => @is_tree() and @without_leaves().degrees().all(degree => degree <= 2)
     :binary => @is_tree() and @degrees().all(degree => degree <= 3)
   }
+}
+
+// Most of a sparse graph's vertices have no edge, and there may be a billion. So nothing may take
+// time or memory for each of them.
+pub fn Graph.is_sparse(self) -> Bool { @vertices > 10 * @edges.size }
+
+// Drops the vertices that have no edge, apart from vertex 0, and renumbers the rest.
+pub fn Graph.without_isolated(self) -> Graph {
+  claim result.has_round_trip() == @has_round_trip()
+
+  var kept = Set<Size>()
+  kept.add(0)
+  for edge in @edges {
+    kept.add(edge.from)
+    kept.add(edge.to)
+  }
+
+  edges = @edges.map(edge => Edge { from: place(kept, edge.from), to: place(kept, edge.to) })
+  compact = Graph { vertices: kept.size, edges }
+  proof renumbering_keeps_round_trips(self, compact, kept.keys())
+  compact
+}
+
+fn place(kept: Set<Size>, vertex: Size) -> Size {
+  kept.position(vertex) else panic("each end of an edge is kept")
 }
 
 spec fn Graph.without_edge(self, at: Int) -> Graph {
@@ -180,8 +210,24 @@ fn Graph.is_complete(self) -> Bool {
   @edges.size == @vertices * (@vertices - 1) / 2 and @is_simple()
 }
 
+fn Graph.could_be_connected(self) -> Bool {
+  claim if @is_in_one_piece() { result }
+
+  proof one_piece_takes_enough_edges(self)
+  @edges.size >= @vertices - 1
+}
+
+fn Graph.is_cycle(self) -> Bool {
+  @vertices >= 3
+    and @could_be_connected()
+    and @degrees().all(degree => degree == 2)
+    and @is_connected()
+}
+
 fn Graph.is_connected(self) -> Bool {
   claim result == @is_in_one_piece()
+
+  if not @could_be_connected() { return false }
 
   var pieces = algorithms.UnionFind.new()
   for at, edge in @edges {

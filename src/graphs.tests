@@ -103,3 +103,21 @@ test "a cycle is confirmed only if it has every arrow" {
   expect not graph.confirms_cycle([2, 1, 0]) and not graph.confirms_cycle([0, 1])
   expect not graph.confirms_cycle([])
 }
+
+test "spreading a graph over a billion vertices keeps its loops, repeats and cycles" (
+  pairs: List<(u8, u8)>,
+) {
+  edges = pairs.map(((from, to)) => Edge { from: from % 9, to: to % 9 })
+  small = Graph { vertices: 9, edges }
+  spread = Graph {
+    vertices: max_size,
+    edges: edges.map(edge => Edge { from: far_vertex(edge.from), to: far_vertex(edge.to) }),
+  }
+
+  for shape in Shape.all {
+    expect spread.has_shape(shape)
+      == (shape is :loopless | :simple | :dag and small.has_shape(shape))
+  }
+}
+
+fn far_vertex(vertex: Size) -> Size { max_size - 1 - vertex * 100_000_007 }

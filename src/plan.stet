@@ -72,9 +72,7 @@ pub fn plan_groups(description: Description) -> List<GroupPlan> {
 
 fn check_samples(description: Description, plans: [GroupPlan]) {
   for at, sample in description.samples {
-    // Judging a shape takes memory for each vertex, and a mistyped number may ask for a billion.
-    is_small_enough = plans.any(plan => plan.find_excess(sample.input) is none)
-    if is_small_enough and not description.groups_of(sample.input).is_empty() { continue }
+    if not description.groups_of(sample.input).is_empty() { continue }
 
     reasons = plans.map(plan => "\nin group {plan.name}, {plan.objection_to(sample.input)}")
     fail Refusal { message: "line {sample.line}: sample {at + 1} fits no group:{reasons.join("")}" }

@@ -143,3 +143,33 @@ proof fn an_order_rules_out_round_trips(graph: Graph, order: [u32]) {
     }
   }
 }
+
+proof fn renaming_keeps_a_round_trip(graph: Graph, renamed: Graph, name_of: fn(Int) -> u32) {
+  require every edge in graph.edges { renamed.has_arrow(name_of(edge.from), name_of(edge.to)) }
+  claim if graph.has_round_trip() { renamed.has_round_trip() }
+
+  prove every stops: [u32] {
+    if graph.is_round_trip(stops) { renamed.has_round_trip() }
+  } by {
+    if graph.is_round_trip(stops) {
+      prove renamed.is_round_trip(stops.map(stop => name_of(stop)))
+    }
+  }
+}
+
+// Each vertex of `compact` stands for the one at that place in `kept`.
+proof fn renumbering_keeps_round_trips(graph: Graph, compact: Graph, kept: [Size]) {
+  require compact.edges.size == graph.edges.size
+  require every at, edge in graph.edges {
+    kept.find(edge.from) == compact.edges[at].from and kept.find(edge.to) == compact.edges[at].to
+  }
+
+  claim compact.has_round_trip() == graph.has_round_trip()
+
+  renaming_keeps_a_round_trip(
+    graph,
+    compact,
+    vertex => u32.wrap(kept.find_where(v => v == vertex) else 0),
+  )
+  renaming_keeps_a_round_trip(compact, graph, at => u32.wrap(kept.get(at) else 0))
+}
