@@ -480,3 +480,32 @@ test "a sample may have a billion vertices" with scenarios {
     ])
   })
 }
+
+const sparse_roads = "task t\ninput\n line n m\n graph g vertices n edges m weights w\n"
+  + "limits\n m <= 5000\n 1 <= w <= 10^9\n g is simple connected\n"
+
+test "the sparsest graph gets random weights, though it has the smallest input's numbers"
+    with scenarios {
+  with_tool(() => {
+    expect run_on(sparse_roads + " n = 1000\ngroup 1 points 100")
+      == printed(["group 1 (100 points): 5 tests", "wrote 5 inputs, and left out 0 repeats"])
+
+    saved = json.decode<Manifest>(read_file("out/manifest.json") else "")
+    expect saved.tests[4].origins == ["group 1: largest, least m"]
+
+    lines = (read_file("out/in/t005.in") else "").lines()
+    expect lines[0] == "1000 999"
+    expect Set.of(lines[1..].filter_map(line => line.words().last())).size > 990
+  })
+}
+
+test "the smallest input still stands for a least test of up to 10 items" with scenarios {
+  with_tool(() => {
+    groups = " 11 <= n <= 12\ngroup 1 points 40\n n = 11\ngroup 2 points 60\n n = 12"
+    expect run_on(sparse_roads + groups) == printed([
+      "group 1 (40 points): 4 tests",
+      "group 2 (60 points): 5 tests",
+      "wrote 9 inputs, and left out 0 repeats",
+    ])
+  })
+}
