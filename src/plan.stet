@@ -146,6 +146,30 @@ spec fn has_difference_recipes(recipes: [Recipe], scope: Scope) -> Bool {
   }
 }
 
+spec fn has_random_recipe(recipes: [Recipe], scope: Scope, numbers: [Int]) -> Bool {
+  any recipe in recipes {
+    recipe.scope.limits == scope.limits
+      and recipe.numbers == numbers
+      and recipe.values is :spread
+      and recipe.difference is none
+  }
+}
+
+// Flat items let a wrong solution through. So where a number is at its least, some test has random
+// items, unless those are the smallest input's numbers and no sequence has more than 10.
+spec fn has_least_recipe(recipes: [Recipe], scope: Scope, numbers: [Int]) -> Bool {
+  is_tiny = every sequence in scope.demands.sequences { sequence.slot.length.value(numbers) <= 10 }
+  (numbers == scope.smallest and is_tiny) or has_random_recipe(recipes, scope, numbers)
+}
+
+spec fn has_least_recipes(recipes: [Recipe], scope: Scope, count: Size) -> Bool {
+  every number in 0..count {
+    if scope.largest_with_least(number) returns numbers {
+      has_least_recipe(recipes, scope, numbers)
+    }
+  }
+}
+
 pub fn GroupPlan.recipes(self, seed: Int) -> List<Recipe> {
   // A group gets its smallest and its largest test, and each of its cases gets its largest.
   claim has_recipe(result, @scope, @scope.smallest) and has_recipe(result, @scope, @scope.largest)
@@ -153,6 +177,7 @@ pub fn GroupPlan.recipes(self, seed: Int) -> List<Recipe> {
 
   // Each extreme difference gets a test at the group's largest numbers.
   claim has_difference_recipes(result, @scope)
+  claim has_least_recipes(result, @scope, @scope.demands.numbers.size)
 
   var recipes: List<Recipe> = [@recipe(seed, "smallest", @scope, @scope.smallest, :lowest)]
   for planned in @cases {
@@ -191,6 +216,7 @@ fn GroupPlan.random_recipe(
 
 fn GroupPlan.largest_recipes(self, seed: Int) -> List<Recipe> {
   claim has_recipe(result, @scope, @scope.largest) and has_difference_recipes(result, @scope)
+  claim has_least_recipes(result, @scope, @scope.demands.numbers.size)
 
   largest = @scope.largest
   var recipes: List<Recipe> = [@recipe(seed, "largest", @scope, largest)]
@@ -204,6 +230,9 @@ fn GroupPlan.largest_recipes(self, seed: Int) -> List<Recipe> {
   }
 
   for number, name in @scope.demands.numbers {
+    invariant has_random_recipe(recipes, @scope, largest)
+      and has_least_recipes(recipes, @scope, number)
+
     numbers = @scope.largest_with_least(number)
     if numbers != largest and numbers != @scope.smallest {
       recipes.push(@recipe(seed, "largest, least {name}", @scope, numbers))
