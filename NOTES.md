@@ -13,8 +13,10 @@
    reaches. Each one, of a number, an item or a difference, is the true one: no input of the group
    goes past it.
 6. The same description and seed always give the same pack. One that an earlier version accepted
-   gives the pack that it gave then, byte for byte. The exception is a generated test with a graph
-   of more than 10^6 vertices, and more than ten times as many vertices as edges.
+   gives the pack that it gave then, byte for byte. There are two exceptions. A generated test
+   may differ if it has a graph of more than 10^6 vertices, and more than ten times as many vertices
+   as edges. And a pack may gain a "least" test with the smallest input's numbers, which renumbers
+   the later tests.
 7. I get a whole pack or none, and no file of mine is lost.
 8. Limits on items never silently leave a group or a case with only empty sequences. If its numbers
    and shapes would let a sequence have an item, and no input has one there, it's impossible.
@@ -59,8 +61,6 @@
 - A graph that isn't `simple` may have repeated edges, and loops too unless a shape rules them out.
 - A caterpillar's spine has about half of its vertices. A sequence that's `reversed` and
   `nearly_sorted` is built constant, unless it's `distinct`.
-- The smallest input has the lowest items. It also stands for any "least" test with the same numbers,
-  so with `n = 1000`, the sparsest graph may have only the lowest weights.
 - From the 1000th test on, names have more digits, so take the order from the manifest.
 - Vertex 1 is shuffled like any other, so it's not an end of a path or the root of a binary tree.
 - Adding a case or a group leaves the contents of the other tests alone, but may renumber them.

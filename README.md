@@ -114,8 +114,10 @@ just the groups whose limits it meets, is listed in the table where it reaches a
 written once if it's repeated. One that breaks the task's limits, or fits no group, is refused.
 
 Sizes are the numbers that count items, vertices or edges. Each **group** gets its smallest input,
-and its largest with random, lowest and highest items. For each number, it also gets a large input
-with that number as small as the other sizes allow, such as its sparsest and its densest graph.
+with the lowest items, and its largest with random, lowest and highest items. For each number, it
+also gets a "least" test: a large input with that number as small as the other sizes allow, and
+random items, such as its sparsest and its densest graph. That's left out if it has the largest
+input's numbers, or if it has the smallest's and they give no sequence more than 10 items.
 
 Take each pair that the task's or the group's limits compare directly, with l for the one declared
 first. Unless they're always empty, the table has the rows `min r-l` and `max r-l`, and the group
@@ -177,6 +179,7 @@ the rules below rely on them:
 | A sequence passes the check for a shape exactly if it has that shape, including the count for `nearly_sorted`. | |
 | A test is in a group exactly if it meets every limit of the task and of that group. Comparisons hold in every row. | |
 | Each group gets a test at the smallest numbers that were found for it, one at the largest, and one for each extreme difference that was found. | That those are the true extremes, and that the group gets its other tests, such as the random ones. |
+| For each number, a group gets a test that's built with random items, at the "least" numbers that were found, unless they're the smallest input's and no sequence has more than 10 items. | That those numbers are right, and that the items do come out random. |
 | A case gets its largest test in each group that it names, and in any other that it's built for. | That this is the true largest, and which groups a case without `groups` skips. |
 | A test is left out only as a repeat, which is a file with the same SHA-256. No input or file name is used twice, and the numbering has no gaps. | |
 | The samples are the first tests, in order and without repeats. Each meets the task's limits, and those of at least one group. | |

@@ -9,6 +9,8 @@ import ./scope { Scope }
 import ./sequence_builder { Values }
 import ./ties { Difference }
 
+const few_items = 10
+
 pub data Refusal { message: Text }
 
 pub data CasePlan { case: Case, scope: Scope }
@@ -234,12 +236,18 @@ fn GroupPlan.largest_recipes(self, seed: Int) -> List<Recipe> {
       and has_least_recipes(recipes, @scope, number)
 
     numbers = @scope.largest_with_least(number)
-    if numbers != largest and numbers != @scope.smallest {
+    if numbers != largest and not @smallest_stands_for(numbers) {
       recipes.push(@recipe(seed, "largest, least {name}", @scope, numbers))
     }
   }
 
   recipes
+}
+
+// The smallest input has the lowest items, which is only good enough while they're few.
+fn GroupPlan.smallest_stands_for(self, numbers: [Int]) -> Bool {
+  numbers == @scope.smallest
+    and @scope.demands.sequences.all(sequence => sequence.slot.length.value(numbers) <= few_items)
 }
 
 // A test's randomness comes from its origin and not its position, so that adding a case or a group
