@@ -509,3 +509,12 @@ test "the smallest input still stands for a least test of up to 10 items" with s
     ])
   })
 }
+
+test "a sample that's pasted at the margin is told to be indented" with scenarios {
+  with_tool(() => {
+    start = "task t\ninput\n  line n\n  sequence a length n\n"
+      + "limits\n  1 <= n <= 5\n  1 <= a <= 9\ngroup 1 points 100\nsample\n"
+    (lines, line) = each(("3\n1 2 3\n", 10), ("  3\n1 2 3\n", 11))
+    expect run_on(start + lines) == refused(["line {line}: a sample's lines must be indented"])
+  })
+}
