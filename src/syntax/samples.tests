@@ -84,13 +84,29 @@ test "an edge's ends have to be vertices of its graph" {
 }
 
 test "a line too many is at fault, and for a missing one the heading is" {
-  next = each("", "sample", "case random", "nonsense")
-  expect outcome(described(typed) + "\n 1 1\n 1 1\n" + next)
+  next = each("", "# 1 2", "sample", "sample 2", "case random", "group", "limits", "task t")
+  expect outcome(described(typed) + "\n 1 1\n 1 1\n" + each(next, "nonsense"))
     == "line 18: the sample has a line too many"
 
   (count, names) = each((0, "n m"), (2, "g"), (4, "a"), (6, "x y"))
   expect outcome(described(typed[..count]) + next)
     == "line 9: the sample is missing a line for `{names}`"
+}
+
+test "wherever a line at the margin cuts a sample short, it's named, unless it's a heading" {
+  at = each(0..typed.size)
+  gap = each("", "\n# a comment\n")
+  stray = each(copy typed[at], "nonsense", "samples", "\u{a0}1")
+  rest = typed[at + 1..].map(line => "\n  {line}").join("")
+
+  before = described(typed[..at]) + gap
+  expect outcome(before + stray + each(rest, rest.replace("\n  ", "\n"), ""))
+    == "line {before.count("\n") + 1}: a sample's lines must be indented"
+}
+
+test "a line at the margin doesn't hide an earlier mistake, or blame a whole sample" {
+  expect outcome(described(["3"]) + "1 2 7") == "line 10: expected 2 numbers for `n m`, and not 1"
+  expect outcome(described(typed) + "1 1").starts_with("line 17: expected task, seed,")
 }
 
 test "a size that no input can have is the fault of its number's line" {
