@@ -104,7 +104,8 @@ Each **sample** from the statement is a section of its own, anywhere after `inpu
 Its lines are one whole input, in plain decimal integers of 64 bits. Comments, blank lines and extra
 spaces are ignored, so type no line for an empty sequence. It's a mistake, reported with its line's
 number, if a line has too few or too many numbers or anything else, names a vertex that the graph
-doesn't have, or is one too many. For a missing line, you get the heading's number.
+doesn't have, or is one too many. For a missing line, you get the heading's number. But if a line at
+the margin that isn't a heading cuts the sample short, you get that line's, and are told to indent.
 
 ## The tests that you get
 

@@ -55,7 +55,6 @@ fn Parser.read_line(edit self, number: Int, text: Str) {
   if text[0].is_space() {
     @read_indented(number, edit line)
   } else {
-    @end_section()
     @read_heading(number, edit line)
   }
 
@@ -63,9 +62,15 @@ fn Parser.read_line(edit self, number: Int, text: Str) {
 }
 
 fn Parser.read_heading(edit self, number: Int, edit line: Scanner) {
-  heading = Heading.from_name(line.eat_word(name_chars)) else fail line.error(
-    "expected task, seed, input, limits, group, case or sample. Other lines are indented"
-  )
+  heading = Heading.from_name(line.eat_word(name_chars)) else {
+    @last_sample.stray_line = number
+    @end_section()
+    fail line.error(
+      "expected task, seed, input, limits, group, case or sample. Other lines are indented"
+    )
+  }
+
+  @end_section()
   if heading is not :group | :case | :sample and @headings.has(heading) {
     fail line.error("`{heading.name}` is given twice")
   }

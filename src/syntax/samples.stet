@@ -7,7 +7,11 @@ import ./parser { Mistake }
 pub data Line { number: Int, text: Text }
 
 // A sample as it was typed, without its comments and blank lines.
-pub data Section { heading_line: Int, lines: List<Line> = [] }
+pub data Section {
+  heading_line: Int,
+  lines: List<Line> = [],
+  stray_line: Int? = none,  // The line at the margin that ended it, if that isn't a heading.
+}
 
 type Reader {
   section: Section,
@@ -96,8 +100,7 @@ fn Reader.wrong_size(self, amount: Amount, name: Str, unit: Str) -> Mistake {
 
 // Reads the next line, which belongs to the part with these names.
 fn Reader.read_numbers(edit self, count: Int, names: Str) -> List<Int> {
-  line = @section.lines.get(@lines_read)
-    else fail Mistake.at(@section.heading_line, "the sample is missing a line for `{names}`")
+  line = @section.lines.get(@lines_read) else fail @section.cut_short(names)
   numbers = line.text.words().map(word => {
     plain_integer(word)
       else fail Mistake.at(line.number, "`{word}` isn't a plain decimal integer of 64 bits")
@@ -110,6 +113,11 @@ fn Reader.read_numbers(edit self, count: Int, names: Str) -> List<Int> {
 
   @lines_read += 1
   numbers
+}
+
+fn Section.cut_short(self, names: Str) -> Mistake {
+  if @stray_line is some(line) { return Mistake.at(line, "a sample's lines must be indented") }
+  Mistake.at(@heading_line, "the sample is missing a line for `{names}`")
 }
 
 fn Reader.last_line(self) -> Int { @section.lines[@lines_read - 1].number }
