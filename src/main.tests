@@ -518,3 +518,15 @@ test "a sample that's pasted at the margin is told to be indented" with scenario
     expect run_on(start + lines) == refused(["line {line}: a sample's lines must be indented"])
   })
 }
+
+test "a number that's written another way gets its limit quoted, and an example" with scenarios {
+  with_tool(() => {
+    limit = "1 <= n <= {each("200 000", "1e5", "200,000")}"
+    text = "task t\ninput\n  line n\n  sequence a length n\n"
+      + "limits\n  {limit}  # from the statement\n  1 <= a <= 9\ngroup 1 points 100\n"
+    expect run_on(text) == refused([
+      "line 6: expected <=, <, =, > or >= in `{limit}`. "
+        + "Numbers are written like `200000` or `2*10^5`",
+    ])
+  })
+}
