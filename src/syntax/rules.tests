@@ -20,6 +20,10 @@ fn mistake(text: Str) -> Text {
   "accepted"
 }
 
+fn no_comparison_in(limit: Str) -> Text {
+  "expected <=, <, =, > or >= in `{limit}`. Numbers are written like `200000` or `2*10^5`"
+}
+
 test "comparisons" {
   five = Amount { offset: 5 }
   expect rules("1 <= a <= n") == [:items_at_least(0, 1), :items_at_most(0, n)]
@@ -50,7 +54,7 @@ test "sequences of the same length may be compared" {
   expect rules("b = a+10") == [compared(1, 0, -10), compared(0, 1, 10)]
   expect rules("a + 2^63-1 < b - 2^63") == [compared(0, 1, i128(1) << 64)]
   expect mistake("a <= b <= c") == "`b` and `c` can't be compared, as their declared lengths differ"
-  expect mistake("a != b") == "expected <=, <, =, > or >="
+  expect mistake("a != b") == no_comparison_in("a != b")
   expect mistake("a <= n <= b").contains("has to be a constant")
 }
 
@@ -61,10 +65,21 @@ test "shapes" {
 }
 
 test "mistakes" {
-  expect mistake(each("n", "n <= 5, n >= 1", "n != 3", "n <= 1e9")) == "expected <=, <, =, > or >="
+  limit = each("n", "n <= 5, n >= 1", "n != 3", "n <= 1e9")
+  expect mistake(limit) == no_comparison_in(limit)
   expect mistake(each("n <= a", "a <= a", "a = n")).contains("has to be a constant")
   expect mistake("g is sorted").contains("isn't a shape of a graph")
   expect mistake("a is tree").contains("isn't a shape of a sequence")
   expect mistake("n is tree") == "`n` isn't declared as a sequence or a graph above"
   expect mistake("g is") == "expected a name"
+}
+
+test "wherever a number is written another way, the whole limit is quoted as typed" {
+  number = each(
+    "200 000|200,000|200.000|200'000|1e5|2E5|2.5|0x10|2·10^5|2×10^5|10⁵|5k|200\u{a0}000".split('|')
+      .list()
+  )
+  limit = each("n <= N", "N >= n", "1<=a<=N", "a  +  N <= b", "1 <= N <= n", "-N < a < 2*N")
+    .replace("N", number)
+  expect mistake(" \t{limit} ") == no_comparison_in(limit)
 }
