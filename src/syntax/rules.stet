@@ -55,7 +55,7 @@ fn read_comparisons(edit line: Scanner, layout: Layout) -> List<Rule> {
   var rules = List<Rule>(), left = read_operand(edit line, layout)
   loop {
     sign = ["<=", ">=", "<", ">", "="].first_where(sign => line.eat_token(sign))
-      else fail line.error("expected <=, <, =, > or >=")
+      else fail no_comparison(line)
     right = read_operand(edit line, layout)
     if left is :items(one, _) and right is :items(other, _) {
       check_same_length(line, layout.sequences[one], layout.sequences[other])
@@ -68,6 +68,14 @@ fn read_comparisons(edit line: Scanner, layout: Layout) -> List<Rule> {
     if line.skip_to_token() is none { return rules }
     left = right
   }
+}
+
+// The usual cause is a number such as `200 000` or `1e5`, of which only the start was read.
+fn no_comparison(line: Scanner) -> scan.ParseError {
+  line.error(
+    "expected <=, <, =, > or >= in `{line.text.trim()}`. "
+      + "Numbers are written like `200000` or `2*10^5`"
+  )
 }
 
 fn check_same_length(line: Scanner, one: SequenceSlot, other: SequenceSlot) {
