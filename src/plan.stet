@@ -164,8 +164,8 @@ spec fn has_least_recipe(recipes: [Recipe], scope: Scope, numbers: [Int]) -> Boo
   (numbers == scope.smallest and is_tiny) or has_random_recipe(recipes, scope, numbers)
 }
 
-spec fn has_least_recipes(recipes: [Recipe], scope: Scope, count: Size) -> Bool {
-  every number in 0..count {
+spec fn has_least_recipes(recipes: [Recipe], scope: Scope) -> Bool {
+  every number in 0..scope.demands.numbers.size {
     if scope.largest_with_least(number) returns numbers {
       has_least_recipe(recipes, scope, numbers)
     }
@@ -179,7 +179,7 @@ pub fn GroupPlan.recipes(self, seed: Int) -> List<Recipe> {
 
   // Each extreme difference gets a test at the group's largest numbers.
   claim has_difference_recipes(result, @scope)
-  claim has_least_recipes(result, @scope, @scope.demands.numbers.size)
+  claim has_least_recipes(result, @scope)
 
   var recipes: List<Recipe> = [@recipe(seed, "smallest", @scope, @scope.smallest, :lowest)]
   for planned in @cases {
@@ -218,7 +218,7 @@ fn GroupPlan.random_recipe(
 
 fn GroupPlan.largest_recipes(self, seed: Int) -> List<Recipe> {
   claim has_recipe(result, @scope, @scope.largest) and has_difference_recipes(result, @scope)
-  claim has_least_recipes(result, @scope, @scope.demands.numbers.size)
+  claim has_least_recipes(result, @scope)
 
   largest = @scope.largest
   var recipes: List<Recipe> = [@recipe(seed, "largest", @scope, largest)]
@@ -232,9 +232,6 @@ fn GroupPlan.largest_recipes(self, seed: Int) -> List<Recipe> {
   }
 
   for number, name in @scope.demands.numbers {
-    invariant has_random_recipe(recipes, @scope, largest)
-      and has_least_recipes(recipes, @scope, number)
-
     numbers = @scope.largest_with_least(number)
     if numbers != largest and not @smallest_stands_for(numbers) {
       recipes.push(@recipe(seed, "largest, least {name}", @scope, numbers))
