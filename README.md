@@ -31,6 +31,7 @@ read them. The run is refused with exit code 2, and the folder is left as it was
 - its ACL or permission bits can't be copied, as with any ACL on macOS
 - its owner may not read, write and enter it, unless that's root
 - its name has more than 238 bytes
+- a `.partial-tree-of-NAME` beside it can't safely be removed or reused
 - it's made, removed or given other permissions while the tests are being built
 
 ## A description
