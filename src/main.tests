@@ -29,24 +29,42 @@ fn with_tool(scene: fn()) {
   scenarios.run(main, autostart: false, files: [("counting", counting), ("trees", trees)], scene)
 }
 
+// Runs the tool once, on a description with this text.
+fn run_on(text: Str) -> CommandResult {
+  write_file("given", text)
+  run_command("given out")
+}
+
+fn printed(lines: [Str]) -> CommandResult { CommandResult { stdout: lines.join("\n") + "\n" } }
+
+fn refused(lines: [Str], exit_code: Int = 1) -> CommandResult {
+  CommandResult { exit_code, stderr: "testpack: " + lines.join("\n") + "\n" }
+}
+
+fn saved_manifest() -> Manifest {
+  json.decode<Manifest>(read_file("out/manifest.json") else "")
+}
+
+// Returns the table's rows, with one space between their cells.
+fn saved_table() -> List<Text> {
+  (read_file("out/extremes.txt") else "").lines().map(line => line.words().list().join(" "))
+}
+
 test "a whole pack is written" with scenarios {
   with_tool(() => {
-    expect run_command("counting out") == CommandResult {
-      stdout: """
-        group 1 (30 points): 2 tests
-          without case three, as no input meets all of these:
-            line 9: n <= 2
-            line 12: n = 3
-        group 2 (70 points): 4 tests
-        wrote 4 inputs, and left out 6 repeats
-
-        """,
-    }
+    expect run_on(counting) == printed([
+      "group 1 (30 points): 2 tests",
+      "  without case three, as no input meets all of these:",
+      "    line 9: n <= 2",
+      "    line 12: n = 3",
+      "group 2 (70 points): 4 tests",
+      "wrote 4 inputs, and left out 6 repeats",
+    ])
 
     expect [1, 2, 3, 4, 5].filter_map(number => read_file("out/in/cnt00{number}.in"))
       == ["1\n1\n", "2\n1 2\n", "3\n1 2 3\n", "4\n1 2 3 4\n"]
 
-    saved = json.decode<Manifest>(read_file("out/manifest.json") else "")
+    saved = saved_manifest()
     expect saved.groups.map(group => (group.points, group.tests.size)) == [(30, 2), (70, 4)]
     expect saved.groups[0].tests == ["in/cnt001.in", "in/cnt002.in"]
     expect saved.tests[0] == manifest.TestEntry {
@@ -60,7 +78,7 @@ test "a whole pack is written" with scenarios {
 
 test "the table names the tests that reach each extreme" with scenarios {
   with_tool(() => {
-    expect run_command("counting out").exit_code == 0
+    expect run_on(counting).exit_code == 0
     expect read_file("out/extremes.txt") == """
       group  extreme        value  tests
       1      min n          1      1
@@ -91,21 +109,10 @@ test "--seed overrides the description's" with scenarios {
 test "a refused description writes nothing" with scenarios {
   with_tool(() => {
     // The layout gives t only n - 1 edges, so this line is a conflict by itself.
-    write_file("impossible", trees + " t is cycle")
-    expect run_command("impossible out") == CommandResult {
-      exit_code: 1,
-      stderr: """
-        testpack: group 1: no input meets all of these:
-          line 8: t is cycle
-
-        """,
-    }
-
-    write_file("mistaken", trees + "group")
-    expect run_command("mistaken out")
-      == CommandResult { exit_code: 1, stderr: "testpack: line 8: expected a name\n" }
-    expect run_command("x out")
-      == CommandResult { exit_code: 2, stderr: "testpack: \"x\": no such file or folder\n" }
+    expect run_on(trees + " t is cycle")
+      == refused(["group 1: no input meets all of these:", "  line 8: t is cycle"])
+    expect run_on(trees + "group") == refused(["line 8: expected a name"])
+    expect run_command("x out") == refused(["\"x\": no such file or folder"], exit_code: 2)
     expect read_file("out/manifest.json") is none and read_file("out/in/drz001.in") is none
   })
 }
@@ -150,11 +157,8 @@ test "a folder whose access can't be kept is left as it was" with scenarios {
       disk.group = 1000
     })
 
-    expect run_command("trees out") == CommandResult {
-      exit_code: 2,
-      stderr: "testpack: out: can't keep who may enter it, as {reason}\n",
-    }
-
+    expect run_command("trees out")
+      == refused(["out: can't keep who may enter it, as {reason}"], exit_code: 2)
     expect group_and_mode("out") == (50, mode) and io.list_names("out").is_empty()
     expect group_and_mode(".partial-tree-of-out") is none
   })
@@ -172,18 +176,6 @@ test "two runs at once don't mix their packs" with scenarios {
     if each(false, true) { make_shared_folder() }
     check_concurrent("trees out", "counting out", busy: ["busy"])
   })
-}
-
-// Runs the tool once, on a description with this text.
-fn run_on(text: Str) -> CommandResult {
-  write_file("given", text)
-  run_command("given out")
-}
-
-fn printed(lines: [Str]) -> CommandResult { CommandResult { stdout: lines.join("\n") + "\n" } }
-
-fn refused(lines: [Str]) -> CommandResult {
-  CommandResult { exit_code: 1, stderr: "testpack: " + lines.join("\n") + "\n" }
 }
 
 // What follows this starts at line 9, in group 1.
@@ -343,12 +335,10 @@ test "the tests of differences join other groups, and the table lists them" with
       "wrote 8 inputs, and left out 4 repeats",
     ])
 
-    saved = json.decode<Manifest>(read_file("out/manifest.json") else "")
-    expect saved.tests[6..].map(test => "{test.origins[0]} is in {test.groups.join(" ")}")
+    expect saved_manifest().tests[6..]
+        .map(test => "{test.origins[0]} is in {test.groups.join(" ")}")
       == ["group 2: largest, min r-l is in 1 2", "group 2: largest, max r-l is in 2"]
-
-    table = read_file("out/extremes.txt") else ""
-    expect table.lines().last_items(3).map(line => line.words().list().join(" "))
+    expect saved_table().last_items(3)
       == ["2 min r-l 0 1-7", "2 max r-l 999 8", "2 all at max n=1000 q=1000 1-8"]
   })
 }
@@ -403,7 +393,7 @@ test "a sample is scored only in the groups whose limits it meets" with scenario
   with_tool(() => {
     expect run_on(roads.replace("n <= 50", each("n <= 3", "w <= 7", "g is path"))).exit_code == 0
 
-    saved = json.decode<Manifest>(read_file("out/manifest.json") else "")
+    saved = saved_manifest()
     expect saved.groups.map(group => group.tests[..2].join(" "))
       == ["in/t001.in in/t003.in", "in/t001.in in/t002.in"]
     expect saved.tests[1] == manifest.TestEntry {
@@ -435,13 +425,10 @@ test "a repeated sample is written once, and the table lists it at its extremes"
     expect [1, 2, 3, 4, 5].filter_map(number => read_file("out/in/cnt00{number}.in"))
       == ["4\n1 2 3 4\n", "2\n1 2\n", "1\n1\n", "3\n1 2 3\n"]
 
-    saved = json.decode<Manifest>(read_file("out/manifest.json") else "")
+    saved = saved_manifest()
     expect saved.tests[0].origins[..3] == ["sample 1", "sample 2", "group 2: largest"]
     expect saved.tests[1].origins[..2] == ["sample 3", "group 1: largest"]
-
-    table = read_file("out/extremes.txt") else ""
-    rows = table.lines().map(line => line.words().list().join(" "))
-    expect rows.filter(row => row.contains("max n")) == ["1 max n 2 2", "2 max n 4 1"]
+    expect saved_table().filter(row => row.contains("max n")) == ["1 max n 2 2", "2 max n 4 1"]
   })
 }
 
@@ -490,8 +477,7 @@ test "the sparsest graph gets random weights, though it has the smallest input's
     expect run_on(sparse_roads + " n = 1000\ngroup 1 points 100")
       == printed(["group 1 (100 points): 5 tests", "wrote 5 inputs, and left out 0 repeats"])
 
-    saved = json.decode<Manifest>(read_file("out/manifest.json") else "")
-    expect saved.tests[4].origins == ["group 1: largest, least m"]
+    expect saved_manifest().tests[4].origins == ["group 1: largest, least m"]
 
     lines = (read_file("out/in/t005.in") else "").lines()
     expect lines[0] == "1000 999"
