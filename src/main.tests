@@ -1,5 +1,6 @@
 // Runs the real main on a simulated machine. The tests here are of a pack as a whole, and those in
 // command/ share these descriptions and helpers.
+import io
 import json
 import server/scenarios { CommandResult, read_file, run_command, write_file }
 import ./manifest { Manifest }
@@ -21,6 +22,11 @@ pub const counting = """
 
   """
 
+// Only three inputs meet this. What follows it starts at line 11.
+pub const up_to_three = "task t\ninput\n line n\n sequence a length n\n"
+  + "limits\n 1 <= n <= 3\n a is sorted permutation\n"
+  + "group 1 points 40\n n <= 2\ngroup 2 points 60\n"
+
 pub const trees =
   "task drz\nseed 5\ninput\n line n\n tree t vertices n\ngroup 1 points 100\n n = 30\n"
 
@@ -32,10 +38,13 @@ pub fn with_tool(scene: fn()) {
   scenarios.run(main, autostart: false, files: [("counting", counting), ("trees", trees)], scene)
 }
 
-// Runs the tool once, on a description with this text.
+// Runs the tool once, on a description with this text. A run that's refused may add no file.
 pub fn run_on(text: Str) -> CommandResult {
   write_file("given", text)
-  run_command("given out")
+  before = io.list_names(".")
+  ran = run_command("given out")
+  expect ran.exit_code == 0 or io.list_names(".") == before
+  ran
 }
 
 pub fn printed(lines: [Str]) -> CommandResult { CommandResult { stdout: lines.join("\n") + "\n" } }
@@ -76,6 +85,19 @@ test "a whole pack is written" with scenarios {
       groups: ["1", "2"],
       origins: ["group 1: smallest", "group 2: smallest"],
     }
+  })
+}
+
+test "a case that's at a group's largest numbers only adds repeats" with scenarios {
+  with_tool(() => {
+    expect run_on(up_to_three + "case three\n n = 3") == printed([
+      "group 1 (40 points): 2 tests",
+      "  without case three, as no input meets all of these:",
+      "    line 9: n <= 2",
+      "    line 12: n = 3",
+      "group 2 (60 points): 3 tests",
+      "wrote 3 inputs, and left out 7 repeats",
+    ])
   })
 }
 

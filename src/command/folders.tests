@@ -4,7 +4,7 @@ import io
 import server/scenarios {
   check_all_or_nothing, check_concurrent, read_file, run_command, write_file,
 }
-import /src/main { refused, with_tool }
+import /src/main { refused, run_on, up_to_three, with_tool }
 
 // Makes `out`, an empty folder that's shared with group 50.
 fn make_shared_folder(mode: Int = 0o2770) {
@@ -20,8 +20,8 @@ fn group_and_mode(path: Path) -> (Int, Int)? {
 test "a folder that is in use is left alone" with scenarios {
   with_tool(() => {
     write_file("out/notes", "mine")
-    expect run_command("counting out").exit_code == 2
-    expect read_file("out/notes") == "mine" and read_file("out/manifest.json") is none
+    expect run_on(up_to_three) == refused(["out: it already exists"], exit_code: 2)
+    expect read_file("out/notes") == "mine" and io.list_names("out") == ["notes"]
   })
 }
 

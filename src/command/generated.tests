@@ -1,9 +1,20 @@
 // Which tests the command generates at a group's extremes.
-import server/scenarios { read_file }
+import server/scenarios { read_file, run_command, write_file }
 import /src/main { printed, queries, run_on, saved_manifest, saved_table, with_tool }
 
 const sparse_roads = "task t\ninput\n line n m\n graph g vertices n edges m weights w\n"
   + "limits\n m <= 5000\n 1 <= w <= 10^9\n g is simple connected\n"
+
+test "a tree with a parameter gets its smallest, largest, least and full-size tests"
+    with scenarios {
+  with_tool(() => {
+    text = "task t\ninput\n line n k\n tree t vertices n\n"
+      + "limits\n 1 <= k <= n <= 1000\ngroup 1 points 100"
+    write_file("given", text)
+    expect run_command("given out --seed 7")
+      == printed(["group 1 (100 points): 4 tests", "wrote 4 inputs, and left out 0 repeats"])
+  })
+}
 
 test "the sparsest graph gets random weights, though it has the smallest input's numbers"
     with scenarios {

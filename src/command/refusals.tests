@@ -1,6 +1,6 @@
 // Which descriptions the command refuses, and what it says. Wrong samples are in samples.tests.
 import server/scenarios { read_file, run_command }
-import /src/main { printed, queries, refused, run_on, trees, with_tool }
+import /src/main { printed, queries, refused, run_on, trees, up_to_three, with_tool }
 
 // What follows this starts at line 9, in group 1.
 const weighted = "task t\ninput\n line n\n tree t vertices n weights w\n"
@@ -35,6 +35,23 @@ test "comparing sequences of different lengths is a mistake" with scenarios {
   with_tool(() => {
     expect run_on(queries + " 1 <= l <= r <= n\n a <= r\ngroup 1 points 100")
       == refused(["line 11: `a` and `r` can't be compared, as their declared lengths differ"])
+  })
+}
+
+test "a sequence without a lower limit is refused" with scenarios {
+  with_tool(() => {
+    text = "task t\ninput\n line n\n sequence a length n\n"
+      + "limits\n 1 <= n <= 10\n a <= 100\ngroup 1 points 100"
+    expect run_on(text)
+      == refused(["group 1: `a` needs a lower and an upper limit, within 64 bits"])
+  })
+}
+
+test "a case that fits no group is refused" with scenarios {
+  with_tool(() => {
+    clash = "no input meets all of these:\n  line 6: 1 <= n <= 3\n  line 12: n = 4"
+    expect run_on(up_to_three + "case four\n n = 4")
+      == refused(["case four fits no group:", "in group 1, {clash}", "in group 2, {clash}"])
   })
 }
 

@@ -1,7 +1,7 @@
 // What the command does with the samples that a coach types.
 import server/scenarios { read_file, run_command, write_file }
 import /src/main {
-  counting, printed, queries, refused, run_on, saved_manifest, saved_table, with_tool,
+  counting, printed, queries, refused, run_on, saved_manifest, saved_table, up_to_three, with_tool,
 }
 import /src/manifest
 
@@ -83,6 +83,17 @@ test "a repeated sample is written once, and the table lists it at its extremes"
   })
 }
 
+test "repeated samples count among the repeats" with scenarios {
+  with_tool(() => {
+    samples = "sample\n 3\n 1 2 3\n".repeat(2) + "sample\n 1\n 1"
+    expect run_on(up_to_three.replace("n <= 3", "n <= 4") + samples) == printed([
+      "group 1 (40 points): 2 tests",
+      "group 2 (60 points): 4 tests",
+      "wrote 4 inputs, and left out 7 repeats",
+    ])
+  })
+}
+
 test "a sample may have a billion vertices" with scenarios {
   with_tool(() => {
     text = "task t\ninput\n line n m\n graph g vertices n edges m\n"
@@ -116,6 +127,23 @@ test "a wrong sample names the line at fault, and nothing is written" with scena
       + "limits\n 1 <= n <= 1000\n 0 <= m <= 1000\ngroup 1 points 100\nsample\n 3 2\n 1 2\n 0 2"
     expect run_on(text) == refused(["line 12: `g` has no vertex 0, only 1 to 3"])
     expect read_file("out/manifest.json") is none and read_file("out/in/t001.in") is none
+  })
+}
+
+test "a sample with too many vertices is told how many it may have" with scenarios {
+  with_tool(() => {
+    text = "task t\ninput\n line n m\n graph g vertices n edges m\n"
+      + "limits\n m <= 20\n g is connected\ngroup 1 points 100\nsample\n 50 1\n 1 2"
+    expect run_on(text)
+      == refused(["line 9: sample 1 fits no group:", "in group 1, `n` can be at most 21"])
+  })
+}
+
+test "a line at the margin after a whole sample is taken for a wrong heading" with scenarios {
+  with_tool(() => {
+    expect run_on(up_to_three + "sample\n 2\n 1 2\n3") == refused([
+      "line 14: expected task, seed, input, limits, group, case or sample. Other lines are indented",
+    ])
   })
 }
 
