@@ -3,14 +3,14 @@
 import random { Rng }
 import ./graph_builder { BinaryTree }
 import ./graphs
-import ./layout { Amount, GraphSlot, Input, Layout, SequenceSlot }
+import ./layout { Amount, Comparison, Difference, GraphSlot, Input, Layout, SequenceSlot }
 import ./limits { Limit }
 import ./rows { RowSpace }
 import ./sequence_builder { Values }
 import ./sequences
 import ./solver { Constraint, Curve, Space, Term }
 import ./tie_builder
-import ./ties { Comparison, Difference, Tie }
+import ./ties { Tie }
 
 // Says that `item + gap <= amount`. The gap comes from the comparisons that carried the limit here.
 pub data High { amount: Amount, gap: i128 = 0 }
@@ -202,9 +202,7 @@ pub fn Demands.build(
   for tie in @ties {
     var request = @tie_request(tie, numbers) else continue
     request.values = values
-    if difference is some(wanted) and tie.sequences.find(wanted.from) is some(from) {
-      request.difference = Difference { from, to: tie.column_of(wanted.to), value: wanted.value }
-    }
+    if difference is some(wanted) and tie.sequences.has(wanted.from) { request.difference = wanted }
 
     // allow(slow-guard): it only loops over the tie's shapes, once for each test.
     rows = tie_builder.build(edit rng, request)

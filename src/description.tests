@@ -1,6 +1,5 @@
-import ./layout { Amount }
+import ./layout { Amount, Comparison }
 import ./limits { Rule }
-import ./ties { Comparison }
 
 const n = Amount { number: 0 }
 

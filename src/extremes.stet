@@ -1,8 +1,7 @@
 // The extremes of a group: how far its limits, taken together, let each part of an input go.
-import ./layout { Input }
+import ./layout { Difference, Input }
 import ./limits { Limit, has_row_with, meets_all }
 import ./plan { GroupPlan }
-import ./ties { Difference }
 
 pub type Target =
   | number(number: Size, value: Int)

@@ -28,6 +28,12 @@ pub data Input {
   graphs: List<Graph> = [],
 }
 
+// Says that `smaller + gap <= larger` in every row of two of the Layout's sequences.
+pub data Comparison { smaller: Size, larger: Size, gap: i128 }
+
+// Says that `to - from == value` in a row of two of the Layout's sequences.
+pub data Difference { from: Size, to: Size, value: i128 }
+
 pub fn Amount.value(self, numbers: [Int]) -> i128 {
   claim result - @offset == if @number is some(number) { numbers[number] } else { 0 }
 

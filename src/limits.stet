@@ -1,8 +1,7 @@
 // The limits of a task, a group or a case, and whether an input meets them.
 import ./graphs
-import ./layout { Amount, Input }
+import ./layout { Amount, Comparison, Difference, Input }
 import ./sequences
-import ./ties { Comparison, Difference }
 
 pub type Rule =
   | at_most(smaller: Amount, larger: Amount)

@@ -3,11 +3,10 @@ import random { Rng }
 import sha256
 import ./description { Case, Description, Group }
 import ./graph_builder { BinaryTree }
-import ./layout { Input, Layout }
+import ./layout { Difference, Input, Layout }
 import ./limits { has_row_with, meets_all, obeys }
 import ./scope { Scope }
 import ./sequence_builder { Values }
-import ./ties { Difference }
 
 const few_items = 10
 

@@ -7,13 +7,13 @@
 import random { Rng }
 import ./draws
 import ./rows { Row, RowSpace }
-import ./ties { Comparison }
+import ./ties { Column, Link }
 
 // This many moves take about 50 ms. A walk makes more only to move every column for every row.
 const move_budget = 1 << 21
 
-// Columns that slide together, with the comparisons that stop them on the way down and up.
-data Move { columns: List<Size>, floors: List<Comparison>, ceilings: List<Comparison> }
+// Columns that slide together, with the links that stop them on the way down and up.
+data Move { columns: List<Column>, floors: List<Link>, ceilings: List<Link> }
 
 type Walk { space: RowSpace, moves: List<Move> }
 
@@ -29,7 +29,7 @@ pub fn draw(edit rng: Rng, space: RowSpace, count: Size) -> List<Row> {
 }
 
 // Draws a row for each of these items of the given column.
-pub fn draw_with(edit rng: Rng, space: RowSpace, given: Size, items: [Int]) -> List<Row> {
+pub fn draw_with(edit rng: Rng, space: RowSpace, given: Column, items: [Int]) -> List<Row> {
   walk = Walk(space, held: [given])
   var row = space.middle()
   space.slide(edit row, given, items.min() else return [])
@@ -44,7 +44,7 @@ pub fn draw_with(edit rng: Rng, space: RowSpace, given: Size, items: [Int]) -> L
 }
 
 // Draws each row's items again, apart from those of the held columns.
-pub fn redraw(edit rng: Rng, space: RowSpace, held: [Size], edit rows: [Row]) {
+pub fn redraw(edit rng: Rng, space: RowSpace, held: [Column], edit rows: [Row]) {
   walk = Walk(space, held)
   if walk.moves.is_empty() { return }
 
@@ -52,17 +52,16 @@ pub fn redraw(edit rng: Rng, space: RowSpace, held: [Size], edit rows: [Row]) {
   for edit row in rows { walk.stir(edit rng, edit row, among: count) }
 }
 
-fn Walk.new(space: RowSpace, held: [Size]) -> Walk {
+fn Walk.new(space: RowSpace, held: [Column]) -> Walk {
   free = space.tie.clusters().filter(columns => not columns.any(column => held.has(column)))
   moves = free.map(columns => {
-    crossing = space.tie.comparisons.filter(comparison => {
-      columns.has(comparison.smaller) != columns.has(comparison.larger)
-    })
+    crossing =
+      space.tie.links.filter(link => { columns.has(link.smaller) != columns.has(link.larger) })
 
     Move {
       columns,
-      floors: crossing.filter(comparison => columns.has(comparison.larger)),
-      ceilings: crossing.filter(comparison => columns.has(comparison.smaller)),
+      floors: crossing.filter(link => columns.has(link.larger)),
+      ceilings: crossing.filter(link => columns.has(link.smaller)),
     }
   })
 
@@ -85,8 +84,8 @@ fn Move.make(self, edit rng: Rng, space: RowSpace, edit row: Row) {
     up = min(up, i128(space.highest[column]) - row[column])
   }
 
-  for comparison in @floors { down = min(down, slack(row, comparison)) }
-  for comparison in @ceilings { up = min(up, slack(row, comparison)) }
+  for link in @floors { down = min(down, slack(row, link)) }
+  for link in @ceilings { up = min(up, slack(row, link)) }
 
   // The distance may not fit in an Int, so draw where the first column lands.
   first: i128 = row[@columns[0]]
@@ -94,6 +93,4 @@ fn Move.make(self, edit rng: Rng, space: RowSpace, edit row: Row) {
   for column in @columns { row[column] = Int(row[column] + distance) }
 }
 
-fn slack(row: Row, comparison: Comparison) -> i128 {
-  i128(row[comparison.larger]) - row[comparison.smaller] - comparison.gap
-}
+fn slack(row: Row, link: Link) -> i128 { i128(row[link.larger]) - row[link.smaller] - link.gap }

@@ -1,3 +1,4 @@
+import ./layout { Comparison }
 import ./ties
 
 const huge = 1_000_000_000_000_000_000

@@ -1,5 +1,6 @@
 // The rows that tied sequences may have, once the input's numbers are chosen.
-import ./ties { Comparison, Difference, Tie }
+import ./layout { Comparison, Difference }
+import ./ties { Column, Tie }
 
 // An item for each column of a tie.
 pub type Row = List<Int>
@@ -13,14 +14,14 @@ pub fn RowSpace.middle(self) -> Row {
 }
 
 // Returns the lowest row that has this item in the given column.
-pub fn RowSpace.lowest_with(self, given: Size, item: Int) -> Row {
+pub fn RowSpace.lowest_with(self, given: Column, item: Int) -> Row {
   List.filled_by(@lowest.size, column => {
     gap = @tie.gap(given, column) else return @lowest[column]
     Int(max(item + gap, @lowest[column]))
   })
 }
 
-pub fn RowSpace.highest_with(self, given: Size, item: Int) -> Row {
+pub fn RowSpace.highest_with(self, given: Column, item: Int) -> Row {
   List.filled_by(@highest.size, column => {
     gap = @tie.gap(column, given) else return @highest[column]
     Int(min(item - gap, @highest[column]))
@@ -29,7 +30,7 @@ pub fn RowSpace.highest_with(self, given: Size, item: Int) -> Row {
 
 // Slides a whole row until it has this item in the given column. Other items stop at their limits,
 // which keeps the comparisons true, since the minimum and the maximum of two rows are rows too.
-pub fn RowSpace.slide(self, edit row: Row, given: Size, item: Int) {
+pub fn RowSpace.slide(self, edit row: Row, given: Column, item: Int) {
   distance = i128(item) - row[given]
   for column in 0..row.size {
     row[column] = Int((row[column] + distance).clamp(@lowest[column], @highest[column]))
@@ -37,12 +38,13 @@ pub fn RowSpace.slide(self, edit row: Row, given: Size, item: Int) {
 }
 
 // Either the comparisons keep the two columns apart, or only their limits do.
-pub fn RowSpace.least_difference(self, from: Size, to: Size) -> i128 {
+pub fn RowSpace.least_difference(self, from: Column, to: Column) -> i128 {
   by_limits = i128(@lowest[to]) - @highest[from]
   max(@tie.gap(from, to) else by_limits, by_limits)
 }
 
-// Keeps just the rows that have this difference. There has to be one.
+// Keeps just the rows that have this difference, between two of the tie's sequences. There has to
+// be one.
 pub fn RowSpace.with_difference(self, difference: Difference) -> RowSpace {
   Difference { from, to, value } = difference
   var space = copy self

@@ -3,11 +3,10 @@ import random { Rng }
 import ./demands { Demands }
 import ./draws
 import ./graphs
-import ./layout { Layout }
+import ./layout { Difference, Layout }
 import ./limits { Limit }
 import ./solver { GaveUp, Space }
 import ./tie_builder
-import ./ties { Difference }
 
 pub type Problem =
   | conflict(List<Limit>)

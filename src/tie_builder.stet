@@ -1,11 +1,12 @@
 // Builds the rows of tied sequences, with the shapes that they're to have.
 import random { Rng }
 import ./draws
+import ./layout { Difference }
 import ./row_walk
 import ./rows { Row, RowSpace }
 import ./sequence_builder { Values }
 import ./sequences { Shape }
-import ./ties { Difference }
+import ./ties { Column }
 
 pub data Request {
   length: Size,
@@ -40,8 +41,8 @@ pub fn build(edit rng: Rng, request: Request) -> List<Row> {
   }
 }
 
-fn Request.shaped_columns(self) -> List<Size> {
-  var columns = List<Size>()
+fn Request.shaped_columns(self) -> List<Column> {
+  var columns = List<Column>()
   for column, shapes in @shapes {
     if not shapes.is_empty() { columns.push(column) }
   }
@@ -49,7 +50,7 @@ fn Request.shaped_columns(self) -> List<Size> {
   columns
 }
 
-fn Request.column(self, at: Size) -> sequence_builder.Request {
+fn Request.column(self, at: Column) -> sequence_builder.Request {
   sequence_builder.Request {
     length: @length,
     low: @space.lowest[at],
@@ -72,7 +73,7 @@ fn Request.draw_required_row(self, edit rng: Rng) -> Row? {
 
 // Draws whole rows, and only then gives the lead column its shapes. If that column were drawn
 // first, the others would crowd to one end.
-fn Request.draw_led_by(self, edit rng: Rng, lead: Size) -> List<Row> {
+fn Request.draw_led_by(self, edit rng: Rng, lead: Column) -> List<Row> {
   column = @column(lead)
   var rows = row_walk.draw(edit rng, @space, @length), missing = List<Int>()
   if @draw_required_row(edit rng) is some(row) { rows[0] = row }  // The first row is always kept.

@@ -1,4 +1,4 @@
-import ./ties { Comparison }
+import ./layout { Comparison }
 
 // Asks for 3000 rows with 1 <= l <= m <= r <= 10^5.
 fn chain(shapes: [List<Shape>]) -> Request {
@@ -63,4 +63,12 @@ test "every row has a difference that's asked for, or some row if there are shap
   needed = if shapes == mixes[0] { 300 } else { 1 }
   expect rows.count(row => row[2] - row[0] == value) >= needed
   expect Set.of(rows.map(row => row[1])).size > 250
+}
+
+test "a difference names sequences by their places in the layout, and not by their columns" {
+  tie = ties.find([Comparison { smaller: 7, larger: 4, gap: 0 }])[0]
+  space = RowSpace { tie, lowest: [1, 1], highest: [9, 9] }
+  difference = Difference { from: 7, to: 4, value: 8 }
+  var rng = random.new(1)
+  expect build(edit rng, Request { length: 1, space, shapes: [[], []], difference }) == [[9, 1]]
 }

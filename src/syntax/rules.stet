@@ -1,10 +1,9 @@
 // Reads a limit, such as `1 <= k < n` or `g is simple connected`.
 import scan { Scanner }
 import /src/graphs
-import /src/layout { Amount, Layout, SequenceSlot }
+import /src/layout { Amount, Comparison, Layout, SequenceSlot }
 import /src/limits { Rule }
 import /src/sequences
-import /src/ties { Comparison }
 import ./amounts { Operand, name_chars, read_name, read_operand }
 
 pub fn read_rules(edit line: Scanner, layout: Layout) -> List<Rule> {
