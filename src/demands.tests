@@ -1,7 +1,13 @@
 // These tests list every small graph and sequence. For every combination of shapes, a request has
 // to be refused if none of them meets it, and built correctly if one does.
+import random
+import ./constraints
+import ./graph_builder { BinaryTree }
 import ./graphs { Edge, Graph }
+import ./input_builder
+import ./layout { Input }
 import ./limits { Rule }
+import ./sequence_builder { Values }
 
 // Returns a bit for each rule that the input obeys.
 fn obeyed(input: Input, rules: [Rule]) -> Int {
@@ -24,12 +30,12 @@ fn check_every_combination(layout: Layout, always: [Rule], rules: [Rule], all_in
 
     demands = Demands(layout, [limit])
     is_possible = possible.any(bits => bits & wanted == wanted)
-    expect (demands.solve() is not none, limit.rules) == (is_possible, limit.rules)
+    expect (constraints.solve(demands) is not none, limit.rules) == (is_possible, limit.rules)
     if not is_possible { continue }
 
     for values in Values.all {
       for binary_tree in BinaryTree.all {
-        input = demands.build(edit rng, [], values, binary_tree)
+        input = input_builder.build(edit rng, demands, [], values, binary_tree)
         expect layout.fits(input) and limits.meets_all(input, [limit])
       }
     }
@@ -102,7 +108,7 @@ test "limits carry through comparisons, to items and on to numbers" {
   ]
   demands = Demands(layout, [Limit { line: 1, text: "1 <= l < r <= n", rules }])
   expect demands.sequences.filter_map(sequence => sequence.value_range([9])) == [(1, 8), (2, 9)]
-  expect demands.solve() is some(space) and space.lowest == [2]
+  expect constraints.solve(demands) is some(space) and space.lowest == [2]
 }
 
 // Tries every combination of some comparisons and these shapes, on two columns with items in 0..=3.

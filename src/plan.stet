@@ -3,6 +3,7 @@ import random { Rng }
 import sha256
 import ./description { Case, Description, Group }
 import ./graph_builder { BinaryTree }
+import ./input_builder
 import ./layout { Difference, Input, Layout }
 import ./limits { has_row_with, meets_all, obeys }
 import ./scope { Scope }
@@ -268,7 +269,8 @@ pub fn Recipe.build(self, layout: Layout) -> Input {
   claim if @difference is some(difference) { has_row_with(result, difference) }
 
   var rng = copy @rng
-  input = @scope.demands.build(edit rng, @numbers, @values, @binary_tree, @difference)
+  input =
+    input_builder.build(edit rng, @scope.demands, @numbers, @values, @binary_tree, @difference)
   if not layout.fits(input) or not meets_all(input, @scope.limits) {
     panic("a test breaks the limits that it was built for")
   }

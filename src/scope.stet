@@ -1,6 +1,8 @@
 // Accepts a list of limits that tests can be built for, or says why there can't be any.
 import random { Rng }
+import ./constraints
 import ./demands { Demands }
+import ./differences
 import ./draws
 import ./graphs
 import ./layout { Difference, Layout }
@@ -40,7 +42,7 @@ fn settle(layout: Layout, limits: [Limit]) -> Scope {
 
   // This comes first, so that a mix is never called impossible.
   check_is_supported(demands, limits)
-  var space = demands.solve() else fail Problem.conflict(narrow_conflict(layout, limits))
+  var space = constraints.solve(demands) else fail Problem.conflict(narrow_conflict(layout, limits))
 
   var smallest = List<Int>(), largest = List<Int>()
   for number, name in layout.numbers {
@@ -66,13 +68,13 @@ fn settle(layout: Layout, limits: [Limit]) -> Scope {
   if find_item_clash(layout, limits, largest) is some(problem) { fail problem }
 
   // Raising a number never rules out a row, so the largest numbers allow every row that any do.
-  differences = demands.extreme_differences(largest)
-  Scope { limits, demands, smallest, largest, differences, space, sizes }
+  extremes = differences.find_extremes(demands, largest)
+  Scope { limits, demands, smallest, largest, differences: extremes, space, sizes }
 }
 
 fn check_is_supported(demands: Demands, limits: [Limit]) {
   for tie in demands.ties {
-    if tie_builder.supports(tie.sequences.map(at => demands.sequences[at].shapes)) { continue }
+    if tie_builder.supports(demands.column_shapes(tie)) { continue }
 
     fail Problem.unsupported(limits.filter(limit => {
       limit.rules.any(rule => rule is :sequence_is(sequence, _) and tie.sequences.has(sequence))
@@ -109,7 +111,7 @@ fn find_item_clash(layout: Layout, limits: [Limit], largest: [Int]) -> Problem? 
 fn is_possible(layout: Layout, limits: [Limit], item_in: Size?) -> Bool {
   var demands = Demands(layout, limits)
   if item_in is some(sequence) { demands.require_item(sequence) }
-  demands.solve() is not none
+  constraints.solve(demands) is not none
 }
 
 // Drops limits that can't all hold, until each one that's left is needed for the conflict. A
