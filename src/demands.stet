@@ -75,13 +75,15 @@ fn Demands.add_tie(edit self, tie: Tie) {
   @ties.push(tie)
 }
 
-// A permutation is just distinct items from 1 to its length.
+// A permutation is just distinct items from 1 to its length. It's spelled out here, so that neither
+// the constraints nor the builders have to know of it.
 fn SequenceDemand.add_shape(edit self, shape: sequences.Shape) {
-  @shapes.push(shape)
   if shape is :permutation {
     @shapes.push(:distinct)
     @lows.push(1)
     @highs.push(High { amount: @slot.length })
+  } else {
+    @shapes.push(shape)
   }
 }
 

@@ -13,6 +13,7 @@ pub data Request {
   shapes: List<Shape>,
   values: Values = :spread,
 }
+  where not shapes.has(:permutation)  // Demands turns that into `distinct` and a range.
 
 // The request has to be one that some sequence meets.
 pub fn build(edit rng: Rng, request: Request) -> List<Int> {
@@ -53,8 +54,6 @@ fn Request.draw_sorted(self, edit rng: Rng) -> List<Int> {
 }
 
 fn Request.value_range(self) -> (Int, Int) {
-  if @shapes.has(:permutation) { return (1, @length) }
-
   width = if @must_be_distinct() { @length - 1 } else { 0 }
   match @values {
     :spread => (@low, @high)
@@ -63,9 +62,7 @@ fn Request.value_range(self) -> (Int, Int) {
   }
 }
 
-pub fn Request.must_be_distinct(self) -> Bool {
-  @shapes.has(:distinct) or @shapes.has(:permutation)
-}
+pub fn Request.must_be_distinct(self) -> Bool { @shapes.has(:distinct) }
 
 // Equal items are the one way that always works to be reversed and still sorted, or nearly so.
 pub fn Request.must_be_constant(self) -> Bool {
