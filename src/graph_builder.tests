@@ -1,8 +1,14 @@
 type Vertices = Int where 3 <= it <= 30
 
-fn built(seed: Int, vertices: Count, edges: Count, shapes: [Shape]) -> Graph {
+fn built(
+  seed: Int,
+  vertices: Count,
+  edges: Count,
+  shapes: [Shape],
+  binary_tree: BinaryTree = :balanced,
+) -> Graph {
   var rng = random.new(seed)
-  build(edit rng, Request { vertices, edges, shapes })
+  build(edit rng, Request { vertices, edges, shapes, binary_tree })
 }
 
 test "each shape is built" (seed: Int, vertices: Vertices, shape: Shape) {
@@ -131,14 +137,9 @@ test "whatever the shapes, any edge may point either way that they allow" {
 
 fn in_order(edges: [Edge]) -> List<Edge> { edges.sorted_by(edge => (edge.from, edge.to)) }
 
-fn random_binary(seed: Int, vertices: Count, shapes: [Shape]) -> Graph {
-  var rng = random.new(seed)
-  build(edit rng, Request { vertices, edges: vertices - 1, shapes, binary_tree: :random })
-}
-
 test "a random binary tree has its other shapes too" (seed: Int, vertices: Vertices) {
   for shape in [Shape.dag, :simple, :path, :caterpillar] {
-    graph = random_binary(seed, vertices, [:binary, shape])
+    graph = built(seed, vertices, vertices - 1, [:binary, shape], binary_tree: :random)
     expect graph.has_shape(:binary) and graph.has_shape(shape)
   }
 }
@@ -160,7 +161,7 @@ test "any tree with at most three edges at each vertex can come up" {
     each((1, 1), (2, 1), (3, 1), (4, 2), (5, 2), (6, 4), (7, 6), (8, 11), (9, 18), (10, 37))
   var found = Set<Text>()
   for seed in 0..3000 {
-    edges = random_binary(seed, vertices, [:binary]).edges
+    edges = built(seed, vertices, vertices - 1, [:binary], binary_tree: :random).edges
     found.add(List.filled_by(vertices, root => outline(edges, root, root)).sorted()[0])
   }
 

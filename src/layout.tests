@@ -13,14 +13,14 @@ const weighted_tree = Layout {
   parts: [:line([0, 1]), :sequence(0), :edges(0, [1]), :columns([0, 0])],
 }
 
-const sample = Input {
+const one_edge = Input {
   numbers: [2, -5],
   sequences: [[7, 8], [40]],
   graphs: [Graph { vertices: 2, edges: [Edge { from: 1, to: 0 }] }],
 }
 
 test "every kind of part is written" {
-  expect weighted_tree.render(sample) == "2 -5\n7 8\n2 1 40\n7 7\n8 8\n"
+  expect weighted_tree.render(one_edge) == "2 -5\n7 8\n2 1 40\n7 7\n8 8\n"
 }
 
 test "an empty sequence is an empty line, and empty columns are no lines" {
@@ -28,8 +28,8 @@ test "an empty sequence is an empty line, and empty columns are no lines" {
 }
 
 test "sizes have to agree with the numbers" {
-  expect weighted_tree.fits(sample)
-  expect not weighted_tree.fits(Input { ..sample, sequences: [[7, 8], []] })
-  wrong = each(Graph { vertices: 2, edges: [] }, Graph { ..sample.graphs[0], vertices: 3 })
-  expect not weighted_tree.fits(Input { ..sample, graphs: [wrong] })
+  expect weighted_tree.fits(one_edge)
+  expect not weighted_tree.fits(Input { ..one_edge, sequences: [[7, 8], []] })
+  wrong = each(Graph { vertices: 2, edges: [] }, Graph { ..one_edge.graphs[0], vertices: 3 })
+  expect not weighted_tree.fits(Input { ..one_edge, graphs: [wrong] })
 }

@@ -1,7 +1,7 @@
 import ./syntax/parser
 
 // What follows this starts at line 12.
-const start = """
+const two_groups = """
   task t
   input
     line n m
@@ -16,20 +16,21 @@ const start = """
 
   """
 
-fn plans(rest: Str) -> List<GroupPlan> { plan_groups(parser.parse(start + rest)) }
+fn plans(text: Str) -> List<GroupPlan> { plan_groups(parser.parse(text)) }
 
-fn refusal(rest: Str) -> Text {
-  _ = plans(rest) catch Refusal(found) { return found.message }
+fn refusal(text: Str) -> Text {
+  _ = plans(text) catch Refusal(found) { return found.message }
   "accepted"
 }
 
 fn inputs(rest: Str, seed: Int) -> List<Input> {
-  layout = parser.parse(start).layout
-  plans(rest).flat_map(plan => plan.recipes(seed)).map(recipe => recipe.build(layout))
+  layout = parser.parse(two_groups).layout
+  plans(two_groups + rest).flat_map(plan => plan.recipes(seed)).map(recipe => recipe.build(layout))
 }
 
 test "a group gets its cases and its corners" {
-  recipes = plans("case small count 2\n n = 5\n m = 6\ncase star count 0\n g is star")[1].recipes(0)
+  cases = "case small count 2\n n = 5\n m = 6\ncase star count 0\n g is star"
+  recipes = plans(two_groups + cases)[1].recipes(0)
   expect recipes.map(recipe => "{recipe.origin} {recipe.numbers}") == [
     "group 2: smallest [4, 3]",
     "group 2: case small, random 1 [5, 6]",
@@ -45,20 +46,20 @@ test "a group gets its cases and its corners" {
 test "a parameter gets random values at full size" {
   text = "task t\ninput\n line n k\n tree t vertices n\n"
     + "group 1 points 1\n 1 <= k <= n <= 10^6\ncase c count 0"
-  recipes = plan_groups(parser.parse(text))[0].recipes(0)
+  recipes = plans(text)[0].recipes(0)
   between = recipes.filter(recipe => 1 < recipe.numbers[1] < 1_000_000)
   expect between.map(recipe => "{recipe.origin} {recipe.numbers[0]}")
     == ["group 1: case c, full size 1000000", "group 1: full size 1000000"]
 }
 
 test "a case skips the groups that rule it out, and those that it doesn't name" {
-  found = plans("case star\n g is star\ncase any groups 1")
+  found = plans(two_groups + "case star\n g is star\ncase any groups 1")
   expect found.map(plan => plan.cases.map(planned => planned.case.name)) == [["any"], ["star"]]
   expect found.map(plan => plan.skipped.keys()) == [["star"], []]
 }
 
 test "a case is refused if a group that it names rules it out" {
-  expect refusal("case star groups 1 2\n g is star") == """
+  expect refusal(two_groups + "case star groups 1 2\n g is star") == """
     case star in group 1: no input meets all of these:
       line 6: 4 <= n <= 50
       line 9: g is path
@@ -67,7 +68,7 @@ test "a case is refused if a group that it names rules it out" {
 }
 
 test "a case is refused if every group rules it out" {
-  expect refusal("case dense\n m = 101") == """
+  expect refusal(two_groups + "case dense\n m = 101") == """
     case dense fits no group:
     in group 1, no input meets all of these:
       line 6: 4 <= n <= 50
@@ -80,7 +81,7 @@ test "a case is refused if every group rules it out" {
 }
 
 test "an impossible group is refused" {
-  expect refusal("group 3 points 0\n m < 3").starts_with("group 3: no input meets")
+  expect refusal(two_groups + "group 3 points 0\n m < 3").starts_with("group 3: no input meets")
 }
 
 test "the seed decides the tests" (seed: i32) {
@@ -94,7 +95,7 @@ test "adding a case leaves the other tests as they were" {
 
 test "a parameter gets a random value when the size is a constant" {
   text = "task t\ninput\n line s\n tree t vertices 1000\ngroup 1 points 1\n 1 <= s <= 1000"
-  expect plan_groups(parser.parse(text))[0].recipes(0).any(recipe => 1 < recipe.numbers[0] < 1000)
+  expect plans(text)[0].recipes(0).any(recipe => 1 < recipe.numbers[0] < 1000)
 }
 
 test "in any layout, each group and case gets a full-size test with random parameters" {
@@ -112,7 +113,7 @@ test "in any layout, each group and case gets a full-size test with random param
   )
   text = "task t\ninput\n line {names}\n {part}\nlimits\n {limit}\n {items}\n"
     + " 0 <= p <= 10^9\n 0 <= q <= 10^9\ngroup 1 points 1\ncase c count 0"
-  plan = plan_groups(parser.parse(text))[0]
+  plan = plans(text)[0]
   random_ones = plan.recipes(0).filter(recipe => {
     recipe.numbers[..2].all(value => 0 < value < 1_000_000_000)
       and recipe.numbers[2..].all(value => value == 9)
@@ -149,7 +150,7 @@ test "what is said of tied sizes is true, however far apart their solutions are"
     + "limits\n g is complete\n h is complete\n j = m + {gap}\n k <= {most}\n"
     + "group 1 points 1\n{heading}\n n >= {least}"
 
-  found = plan_groups(parser.parse(text)) catch Refusal(refused) {
+  found = plans(text) catch Refusal(refused) {
     message = refused.message
     if message.contains("2^30") {
       expect most * (most - 1) / 2 > 1 << 30 and not message.contains("fits no group")
@@ -181,7 +182,7 @@ test "a case isn't skipped on a search that gave up" {
   text = "task t\ninput\n line n k m j\n graph g vertices n edges m\n graph h vertices k edges j\n"
     + "limits\n g is simple\n h is complete\n n < k <= 2*10^6\n"
     + "group 1 points 1\n j <= m + 10\ngroup 2 points 1\n k <= 30\ncase c\n n >= 20"
-  expect plan_groups(parser.parse(text)) fails Refusal {
+  expect plans(text) fails Refusal {
     message: "case c in group 1: {scope.Problem.unsettled.message()}",
   }
 }
@@ -212,7 +213,7 @@ test "only pairs that the task or the group compares directly get differences, i
   text = "task t\ninput\n line q\n columns x y z length q\n"
     + "limits\n q <= 5\n -2^63 <= z < y <= x <= 2^63-1\n"
     + "group 1 points 1\n x <= y+3\ngroup 2 points 1\n q = 0\ncase c\n z+5 <= x"
-  found = plan_groups(parser.parse(text))
+  found = plans(text)
   expect found[0].scope.differences.map(((name, difference)) => "{name} {difference.value}")
     == ["min y-x -3", "max y-x 0", "min z-y -18446744073709551615", "max z-y -1"]
   expect found[1].scope.differences.is_empty()
@@ -220,7 +221,7 @@ test "only pairs that the task or the group compares directly get differences, i
 
 test "a sample has to fit some group, but needn't fit them all, or any case" {
   sample = each("4 3\n 1 2\n 3 2\n 3 4", "4 4\n 1 2\n 3 2\n 3 4\n 4 1")
-  expect refusal("sample\n {sample}\ncase big\n n > 9") == "accepted"
+  expect refusal(two_groups + "sample\n {sample}\ncase big\n n > 9") == "accepted"
 }
 
 test "a sample that breaks one of the task's limits is refused" {
@@ -231,25 +232,22 @@ test "a sample that breaks one of the task's limits is refused" {
     ("4 4\n 1 2\n 2 3\n 3 4\n 2 1", "line 7: g is simple connected"),
     ("4 4\n 1 2\n 2 3\n 3 4\n 4 4", "line 7: g is simple connected"),
   )
-  expect refusal("sample\n 4 3\n 1 2\n 2 3\n 3 4\nsample\n {sample}")
+  expect refusal(two_groups + "sample\n 4 3\n 1 2\n 2 3\n 3 4\nsample\n {sample}")
     == "line 17: sample 2 fits no group:\n"
       + "in group 1, it breaks {limit}\nin group 2, it breaks {limit}"
 }
 
-fn refusal_of_task(text: Str) -> Text {
-  _ = plan_groups(parser.parse("task t\n{text}")) catch Refusal(found) { return found.message }
-  "accepted"
-}
-
 test "a sample's tree has to be one" {
-  text = "input\n line n\n tree t vertices n\nsample\n 3\n 1 2\n 2 1\ngroup 1 points 1\n n <= 9"
-  expect refusal_of_task(text)
+  text = "task t\ninput\n line n\n tree t vertices n\nsample\n 3\n 1 2\n 2 1\n"
+    + "group 1 points 1\n n <= 9"
+  expect refusal(text)
     == "line 5: sample 1 fits no group:\nin group 1, it breaks line 4: tree t vertices n"
 }
 
 test "a sample that falls between the groups is refused" {
-  text = "input\n line n\nsample\n 5\ngroup a points 1\n 1 <= n < 5\ngroup b points 1\n 5 < n <= 9"
-  expect refusal_of_task(text) == """
+  text = "task t\ninput\n line n\nsample\n 5\n"
+    + "group a points 1\n 1 <= n < 5\ngroup b points 1\n 5 < n <= 9"
+  expect refusal(text) == """
     line 4: sample 1 fits no group:
     in group a, it breaks line 7: 1 <= n < 5
     in group b, it breaks line 9: 5 < n <= 9
@@ -257,9 +255,8 @@ test "a sample that falls between the groups is refused" {
 }
 
 test "a sample with a billion vertices is refused without visiting them" {
-  text = "input\n line n m\n graph g vertices n edges m\nsample\n 1000000000 1\n 1 2\n"
+  text = "task t\ninput\n line n m\n graph g vertices n edges m\nsample\n 1000000000 1\n 1 2\n"
     + "group 1 points 1\n g is dag connected\n m <= 100"
-  expect refusal_of_task(text)
-    == "line 5: sample 1 fits no group:\nin group 1, `n` can be at most 101"
-  expect refusal_of_task(text + "\n n <= 50").ends_with("it breaks line 11: n <= 50")
+  expect refusal(text) == "line 5: sample 1 fits no group:\nin group 1, `n` can be at most 101"
+  expect refusal(text + "\n n <= 50").ends_with("it breaks line 11: n <= 50")
 }

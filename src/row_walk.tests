@@ -10,7 +10,7 @@ fn space_of(comparisons: [(Size, Size, i128)], lowest: [Int], highest: [Int]) ->
 }
 
 // Draws 4000 rows, in walks of `count` each.
-fn sample(space: RowSpace, count: Size) -> List<Row> {
+fn many_rows(space: RowSpace, count: Size) -> List<Row> {
   var rng = random.new(1), drawn = List<Row>()
   while drawn.size < 4000 { drawn.append(draw(edit rng, space, count)) }
   drawn
@@ -21,13 +21,13 @@ fn averages(drawn: [Row], column: Size, share: F64) -> Bool {
 }
 
 test "ranges favour neither end, even in a test with one row" {
-  drawn = sample(space_of([(0, 1, 0)], [1, 1], [huge, huge]), each(1, 4000))
+  drawn = many_rows(space_of([(0, 1, 0)], [1, 1], [huge, huge]), each(1, 4000))
   expect drawn.all(row => 1 <= row[0] <= row[1] <= huge)
   expect averages(drawn, 0, 1.0 / 3.0) and averages(drawn, 1, 2.0 / 3.0)
 }
 
 test "short ranges fall all over a long line, and have every length" {
-  drawn = sample(space_of([(0, 1, 0), (1, 0, -10)], [1, 1], [huge, huge]), 4000)
+  drawn = many_rows(space_of([(0, 1, 0), (1, 0, -10)], [1, 1], [huge, huge]), 4000)
   for tenth in 0..10 {
     expect 320 < drawn.count(row => row[0] / (huge / 10) == tenth) < 480
   }
@@ -44,14 +44,14 @@ test "close columns spread as one, within a loose chain" {
     [0; 5],
     [huge; 5],
   )
-  drawn = sample(space, 4000)
+  drawn = many_rows(space, 4000)
   expect averages(drawn, 0, 0.25) and averages(drawn, 2, 0.5) and averages(drawn, 4, 0.75)
 }
 
 test "each row of a small space is as likely as any other" {
   // These are the 10 ways to choose three of five numbers.
   var counts = Map<Row, Int>()
-  for row in sample(space_of([(0, 1, 1), (1, 2, 1)], [-4, -3, -2], [-2, -1, 0]), 4000) {
+  for row in many_rows(space_of([(0, 1, 1), (1, 2, 1)], [-4, -3, -2], [-2, -1, 0]), 4000) {
     counts.increment(row)
   }
 
@@ -60,5 +60,5 @@ test "each row of a small space is as likely as any other" {
 
 test "a column can slide across all of Int" {
   space = space_of([(0, 1, 0), (1, 0, 0)], [Int.min_value(); 2], [Int.max_value(); 2])
-  expect 1850 < sample(space, 4000).count(row => row[0] == row[1] and row[0] < 0) < 2150
+  expect 1850 < many_rows(space, 4000).count(row => row[0] == row[1] and row[0] < 0) < 2150
 }

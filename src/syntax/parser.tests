@@ -1,4 +1,4 @@
-const sample = """
+const every_part = """
   task drz  # Drzewo
   seed 7
   input
@@ -23,7 +23,7 @@ fn mistake(text: Str) -> Text {
 }
 
 test "every part of a description is read" {
-  description = parse(sample)
+  description = parse(every_part)
   expect description.task == "drz" and description.seed == 7
   expect description.layout.parts
     == [:line([0, 1]), :sequence(0), :edges(0, [1, 2]), :edges(1, []), :columns([3, 4])]
@@ -39,7 +39,7 @@ test "every part of a description is read" {
 }
 
 test "a file from Windows reads the same" {
-  expect parse("\u{feff}" + sample.replace("\n", "\r\n")) == parse(sample)
+  expect parse("\u{feff}" + every_part.replace("\n", "\r\n")) == parse(every_part)
 }
 
 test "a mistake names its line" {
@@ -63,7 +63,7 @@ test "a description needs a task, an input and a group" {
 }
 
 test "a damaged description is read or refused, without a panic" (position: u16, byte: u8) {
-  var bytes = copy sample.bytes
+  var bytes = copy every_part.bytes
   bytes[Int(position) % bytes.size] = byte
   _ = mistake(bytes.utf8_lossy())
 }
