@@ -5,7 +5,8 @@ import ./description { Case, Description, Group }
 import ./graph_builder { BinaryTree }
 import ./input_builder
 import ./layout { Difference, Input, Layout }
-import ./limits { has_row_with, meets_all, obeys }
+import ./limits { has_row_with, meets_all }
+import ./sample_check
 import ./scope { Scope }
 import ./sequence_builder { Values }
 
@@ -68,40 +69,11 @@ pub fn plan_groups(description: Description) -> List<GroupPlan> {
     }
   }
 
-  check_samples(description, plans)
+  if sample_check.find_misfit(description, plans.map(plan => plan.scope)) is some(message) {
+    fail Refusal { message }
+  }
+
   plans
-}
-
-fn check_samples(description: Description, plans: [GroupPlan]) {
-  for at, sample in description.samples {
-    if not description.groups_of(sample.input).is_empty() { continue }
-
-    reasons = plans.map(plan => "\nin group {plan.name}, {plan.objection_to(sample.input)}")
-    fail Refusal { message: "line {sample.line}: sample {at + 1} fits no group:{reasons.join("")}" }
-  }
-}
-
-// Finds a number that's larger than in any input of the group.
-fn GroupPlan.find_excess(self, input: Input) -> Size? {
-  for number, largest in @scope.largest {
-    if input.numbers[number] > largest { return number }
-  }
-
-  none
-}
-
-// Says why an input isn't in the group. If it's too large, its graphs' shapes aren't judged.
-fn GroupPlan.objection_to(self, input: Input) -> Text {
-  excess = @find_excess(input)
-  for limit in @scope.limits {
-    for rule in limit.rules {
-      if excess is not none and rule is :graph_is(_, _) { continue }
-      if not obeys(input, rule) { return "it breaks line {limit.line}: {limit.text}" }
-    }
-  }
-
-  number = excess else panic("the input meets all of the group's limits")
-  "`{@scope.demands.numbers[number]}` can be at most {@scope.largest[number]}"
 }
 
 fn plan_group(description: Description, group: Group) -> GroupPlan {
