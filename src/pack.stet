@@ -4,7 +4,8 @@ import sha256
 import ./description { Description, Sample }
 import ./extremes { Extreme }
 import ./layout { Input, Layout }
-import ./plan { GroupPlan, Recipe }
+import ./plan { GroupPlan }
+import ./recipes { Recipe }
 
 pub data Test {
   number: Int,
@@ -161,13 +162,14 @@ fn list_sources(description: Description, plans: [GroupPlan]) -> List<Source> {
   }
 
   claim every plan in plans {
-    every recipe in plan.recipes(description.seed) {
+    every recipe in recipes.list(plan, description.seed) {
       any source in result { source is :recipe(listed) and identical(listed, recipe) }
     }
   }
 
-  List.filled_by(description.samples.size, at => Source.sample(at))
-    + plans.flat_map(plan => plan.recipes(description.seed).map(recipe => Source.recipe(recipe)))
+  List.filled_by(description.samples.size, at => Source.sample(at)) + plans.flat_map(
+    plan => recipes.list(plan, description.seed).map(recipe => Source.recipe(recipe))
+  )
 }
 
 // Adds the samples, then builds every planned test, and passes each new file to `write`.
@@ -182,7 +184,7 @@ pub fn generate<E>(description: Description, plans: [GroupPlan], write: fn(File)
   // No planned test is lost, and the pack has just the tests that were written.
   claim if succeeds {
     every plan in plans {
-      every recipe in plan.recipes(description.seed) { result.has_test_for(recipe) }
+      every recipe in recipes.list(plan, description.seed) { result.has_test_for(recipe) }
     }
   }
 
