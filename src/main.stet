@@ -6,6 +6,7 @@ import ./access
 import ./output
 import ./pack { Pack }
 import ./plan { GroupPlan }
+import ./syntax/mistakes
 import ./syntax/parser
 
 // Builds the test inputs that DESCRIPTION asks for, and saves them in a new FOLDER.
@@ -49,7 +50,7 @@ fn main() -> u8 {
   options = cli.read<Options>("testpack") catch e { return cli.report(e) }
   run(options) catch failure {
     return match failure {
-      parser.Mistake(mistake) => report(1, mistake.message)
+      mistakes.Mistake(mistake) => report(1, mistake.message)
       plan.Refusal(refusal) => report(1, refusal.message)
       access.Problem(problem) =>
         report(2, "{options.folder.path()}: can't keep who may enter it, as {problem.reason}")

@@ -1,39 +1,27 @@
-// Reads a description. A line at the margin is a heading, and the indented lines below belong to
-// it.
+// Reads a description, one section at a time.
 import scan { Scanner }
 import /src/description { Case, Description, Group }
-import /src/limits { Limit }
+import /src/limits { Limit, Rule }
 import ./amounts { name_chars }
 import ./declarations
+import ./mistakes { Mistake }
 import ./rules
 import ./samples
+import ./sections { Heading, Line, Section }
 
-pub data Mistake { message: Text }
-
-pub fn Mistake.at(line: Int, reason: Str) -> Mistake {
-  Mistake { message: "line {line}: {reason}" }
-}
-
-type Heading = task | seed | input | limits | group | case | sample
-
-type Parser {
-  description: Description = Description {},
-  headings: List<Heading> = [],
-  last_sample: samples.Section = samples.Section { heading_line: 0 },
-}
+type Parser { description: Description = Description {}, headings: List<Heading> = [] }
   claim @description.has_distinct_group_names()
 
 pub fn parse(text: Str) -> Description {
   claim if succeeds { result.has_distinct_group_names() }
 
   var parser = Parser {}
-  for at, line in text.trim_prefix("\u{feff}").lines() {
-    parser.read_line(at + 1, line.cut('#').0) catch scan.ParseError(e) {
-      fail Mistake.at(at + 1, e.message)
-    }
+  for section in sections.split(text) {
+    section.heading_line.read((edit line) => parser.read_heading(section.heading, edit line))
+    parser.read_body(section)
+    section.check_end()
   }
 
-  parser.end_section()
   if parser.missing_part() is some(part) {
     fail Mistake { message: "the description has no {part}" }
   }
@@ -48,29 +36,8 @@ fn Parser.missing_part(self) -> Text? {
   none
 }
 
-fn Parser.read_line(edit self, number: Int, text: Str) {
-  if text.is_blank() { return }
-
-  var line = scan.new(text)
-  if text[0].is_space() {
-    @read_indented(number, edit line)
-  } else {
-    @read_heading(number, edit line)
-  }
-
-  if line.skip_to_token() is not none { fail line.error("unexpected `{line.rest.trim()}`") }
-}
-
-fn Parser.read_heading(edit self, number: Int, edit line: Scanner) {
-  heading = Heading.from_name(line.eat_word(name_chars)) else {
-    @last_sample.stray_line = number
-    @end_section()
-    fail line.error(
-      "expected task, seed, input, limits, group, case or sample. Other lines are indented"
-    )
-  }
-
-  @end_section()
+fn Parser.read_heading(edit self, heading: Heading, edit line: Scanner) {
+  amounts.expect_keyword(edit line, heading.name)
   if heading is not :group | :case | :sample and @headings.has(heading) {
     fail line.error("`{heading.name}` is given twice")
   }
@@ -82,20 +49,9 @@ fn Parser.read_heading(edit self, number: Int, edit line: Scanner) {
     :input | :limits => {}
     :group => @read_group(edit line)
     :case => @read_case(edit line)
-    :sample => {
-      if @description.layout.parts.is_empty() {
-        fail line.error("a sample belongs after the input section")
-      }
-
-      @last_sample = samples.Section { heading_line: number }
+    :sample => if @description.layout.parts.is_empty() {
+      fail line.error("a sample belongs after the input section")
     }
-  }
-}
-
-// A sample is read once all its lines are known.
-fn Parser.end_section(edit self) {
-  if @headings.last() == :sample {
-    @description.samples.push(samples.read_sample(@last_sample, @description.layout))
   }
 }
 
@@ -137,23 +93,31 @@ fn read_label(edit line: Scanner) -> Text {
   label
 }
 
-fn Parser.read_indented(edit self, number: Int, edit line: Scanner) {
-  var limit = Limit { line: number, text: line.text.trim(), rules: [] }
-  heading = @headings.last() else :task
-  limit.rules = match heading {
-    :task | :seed =>
-      fail line.error("an indented line belongs below input, limits, group, case or sample")
-    :sample => {
-      @last_sample.lines.push(samples.Line { number, text: line.eat_until('\n') })
-      return
-    }
-    :input => declarations.read_part(edit line, edit @description.layout)
-    :limits | :group | :case => rules.read_rules(edit line, @description.layout)
+// A group's or a case's heading has just been read, so it's the last one.
+fn Parser.read_body(edit self, section: Section) {
+  match section.heading {
+    :task | :seed => section.check_is_empty()
+    :input => for line in section.lines { @read_declaration(line) }
+    :limits => @description.limits.append(@read_limits(section))
+    :group => @description.groups[@description.groups.size - 1].limits = @read_limits(section)
+    :case => @description.cases[@description.cases.size - 1].limits = @read_limits(section)
+    :sample => @description.samples.push(samples.read_sample(section, @description.layout))
   }
+}
 
-  match heading {
-    :group => @description.groups[@description.groups.size - 1].limits.push(limit)
-    :case => @description.cases[@description.cases.size - 1].limits.push(limit)
-    else => if not limit.rules.is_empty() { @description.limits.push(limit) }
-  }
+// A declaration may be one of the task's limits too, as a tree's is.
+fn Parser.read_declaration(edit self, line: Line) {
+  implied =
+    line.read((edit scanner) => declarations.read_part(edit scanner, edit @description.layout))
+  if not implied.is_empty() { @description.limits.push(limit_of(line, implied)) }
+}
+
+fn Parser.read_limits(self, section: Section) -> List<Limit> {
+  section.lines.map(line => {
+    limit_of(line, line.read((edit scanner) => rules.read_rules(edit scanner, @description.layout)))
+  })
+}
+
+fn limit_of(line: Line, take rules: List<Rule>) -> Limit {
+  Limit { line: line.number, text: line.text.trim(), rules }
 }

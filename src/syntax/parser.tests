@@ -56,6 +56,15 @@ test "a mistake names its line" {
   expect mistake("limits\nn <= 5").ends_with("Other lines are indented")
 }
 
+test "of several mistakes, the first is reported" {
+  later = each("stray", "group", "task b", "limits\n m <= 5", "sample")
+  expect mistake("stray\n{later}").starts_with("line 1: expected task,")
+  expect mistake("task a b\n indented\n{later}") == "line 1: unexpected `b`"
+  expect mistake("task a\n indented\n{later}").starts_with("line 2: an indented line")
+  expect mistake("input\n line n n\n{later}") == "line 2: `n` is declared twice"
+  expect mistake("task a\nstray\n indented\n{later}").starts_with("line 2: expected task,")
+}
+
 test "a description needs a task, an input and a group" {
   expect mistake("") == "the description has no task"
   expect mistake("task a") == "the description has no input"

@@ -2,37 +2,29 @@
 import /src/description { Sample }
 import /src/graphs { Edge, Graph }
 import /src/layout { Amount, GraphSlot, Input, Layout, Part }
-import ./parser { Mistake }
-
-pub data Line { number: Int, text: Text }
-
-// A sample as it was typed, without its comments and blank lines.
-pub data Section {
-  heading_line: Int,
-  lines: List<Line> = [],
-  stray_line: Int? = none,  // The line at the margin that ended it, if that isn't a heading.
-}
+import ./mistakes { Mistake }
+import ./sections { Section }
 
 type Reader {
-  section: Section,
+  section: read Section,
   lines_read: Size = 0,
   input: Input,
   number_lines: List<Int> = [],  // The line that gave each of the input's numbers.
 }
 
 // Holds the sample to the layout, and not yet to any limits, which may be given further down.
-pub fn read_sample(take section: Section, layout: Layout) -> Sample {
+pub fn read_sample(section: Section, layout: Layout) -> Sample {
   var reader = Reader {
     section,
     input: Input { sequences: List.filled(layout.sequences.size, List<Int>()) },
   }
 
   for part in layout.parts { reader.read_part(layout, part) }
-  if reader.section.lines.get(reader.lines_read) is some(extra) {
+  if section.lines.get(reader.lines_read) is some(extra) {
     fail Mistake.at(extra.number, "the sample has a line too many")
   }
 
-  Sample { line: reader.section.heading_line, input: reader.input }
+  Sample { line: section.heading_line.number, input: reader.input }
 }
 
 // The parts name the layout's numbers and graphs in order, so each one is pushed to its own place.
@@ -94,13 +86,13 @@ fn Reader.size(self, amount: Amount, name: Str, unit: Str) -> Int {
 }
 
 fn Reader.wrong_size(self, amount: Amount, name: Str, unit: Str) -> Mistake {
-  line = amount.number.map(number => @number_lines[number]) else @section.heading_line
+  line = amount.number.map(number => @number_lines[number]) else @section.heading_line.number
   Mistake.at(line, "`{name}` can't have {amount.value(@input.numbers)} {unit}")
 }
 
 // Reads the next line, which belongs to the part with these names.
 fn Reader.read_numbers(edit self, count: Int, names: Str) -> List<Int> {
-  line = @section.lines.get(@lines_read) else fail @section.cut_short(names)
+  line = @section.lines.get(@lines_read) else fail cut_short(@section, names)
   numbers = line.text.words().map(word => {
     plain_integer(word)
       else fail Mistake.at(line.number, "`{word}` isn't a plain decimal integer of 64 bits")
@@ -115,9 +107,12 @@ fn Reader.read_numbers(edit self, count: Int, names: Str) -> List<Int> {
   numbers
 }
 
-fn Section.cut_short(self, names: Str) -> Mistake {
-  if @stray_line is some(line) { return Mistake.at(line, "a sample's lines must be indented") }
-  Mistake.at(@heading_line, "the sample is missing a line for `{names}`")
+fn cut_short(section: Section, names: Str) -> Mistake {
+  if section.stray_line is some(line) {
+    return Mistake.at(line, "a sample's lines must be indented")
+  }
+
+  Mistake.at(section.heading_line.number, "the sample is missing a line for `{names}`")
 }
 
 fn Reader.last_line(self) -> Int { @section.lines[@lines_read - 1].number }

@@ -1,3 +1,5 @@
+import ./parser
+
 const every_part = """
   task t
   group 1 points 100
