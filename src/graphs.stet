@@ -106,10 +106,7 @@ pub fn Graph.has_shape(self, shape: Shape) -> Bool {
         and every vertex in 0..@vertices { degree_of(vertex, @edges) == 2 })
   }
 
-  claim if shape is :dag {
-    result == not any stops: [u32] { @is_round_trip(stops) }
-  }
-
+  claim if shape is :dag { result == not @has_round_trip() }
   claim if shape is :tree { result == @forms_tree() }
   claim if shape is :path {
     result == (@forms_tree() and every vertex in 0..@vertices { degree_of(vertex, @edges) <= 2 })
@@ -135,8 +132,7 @@ pub fn Graph.has_shape(self, shape: Shape) -> Bool {
     :connected => @is_connected()
     :complete => @is_complete()
     :cycle => @is_cycle()
-    :dag if @is_sparse() => @without_isolated().has_no_directed_cycle()
-    :dag => @has_no_directed_cycle()
+    :dag => @is_dag()
     :tree => @is_tree()
     :path => @is_tree() and @degrees().all(degree => degree <= 2)
     :star => @is_star()
@@ -149,7 +145,9 @@ pub fn Graph.has_shape(self, shape: Shape) -> Bool {
 // time or memory for each of them.
 pub fn Graph.is_sparse(self) -> Bool { @vertices > 10 * @edges.size }
 
-// Drops the vertices that have no edge, apart from vertex 0, and renumbers the rest.
+// Drops the vertices that have no edge, and renumbers the rest. Vertex 0 always stays, since a
+// Graph needs a vertex even if it has no edges. The builder draws a label for each vertex that's
+// kept, so keeping any more or fewer would change the tests that a seed gives.
 pub fn Graph.without_isolated(self) -> Graph {
   claim result.has_round_trip() == @has_round_trip()
 
@@ -210,6 +208,8 @@ fn Graph.is_complete(self) -> Bool {
   @edges.size == @vertices * (@vertices - 1) / 2 and @is_simple()
 }
 
+// Ask this before any check that takes time or memory for each vertex. If it holds, there's at most
+// one more vertex than there are edges, so a sparse graph never gets that far.
 fn Graph.could_be_connected(self) -> Bool {
   claim if @is_in_one_piece() { result }
 
@@ -219,7 +219,7 @@ fn Graph.could_be_connected(self) -> Bool {
 
 fn Graph.is_cycle(self) -> Bool {
   @vertices >= 3
-    and @could_be_connected()
+    and @could_be_connected()  // `degrees` lists every vertex.
     and @degrees().all(degree => degree == 2)
     and @is_connected()
 }
@@ -227,7 +227,7 @@ fn Graph.is_cycle(self) -> Bool {
 fn Graph.is_connected(self) -> Bool {
   claim result == @is_in_one_piece()
 
-  if not @could_be_connected() { return false }
+  if not @could_be_connected() { return false }  // `roots` lists every vertex.
 
   var pieces = algorithms.UnionFind.new()
   for at, edge in @edges {
@@ -261,8 +261,15 @@ fn Graph.is_star(self) -> Bool {
   @is_tree() and @degrees().has(@vertices - 1)
 }
 
+// The search for a cycle takes memory for each vertex, and those without an edge are on none.
+fn Graph.is_dag(self) -> Bool {
+  claim result == not @has_round_trip()
+
+  if @is_sparse() { @without_isolated().has_no_directed_cycle() } else { @has_no_directed_cycle() }
+}
+
 fn Graph.has_no_directed_cycle(self) -> Bool {
-  claim result == not any stops: [u32] { @is_round_trip(stops) }
+  claim result == not @has_round_trip()
 
   arrows = @edges.map(edge => (Int(edge.from), Int(edge.to)))
   directed = algorithms.Graph.from_edges(@vertices, arrows) else panic("more than max_size edges")

@@ -134,7 +134,7 @@ proof fn no_stop_can_come_first(graph: Graph, stops: [u32], order: [u32], count:
 
 proof fn an_order_rules_out_round_trips(graph: Graph, order: [u32]) {
   require graph.points_back_in(order), every vertex in 0..graph.vertices { order.has(u32(vertex)) }
-  claim not any stops: [u32] { graph.is_round_trip(stops) }
+  claim not graph.has_round_trip()
 
   prove every stops: [u32] { not graph.is_round_trip(stops) } by {
     if graph.is_round_trip(stops) {
