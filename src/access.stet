@@ -21,22 +21,22 @@ pub table Problem    | reason: Str {
 data Access { user: Int, group: Int, mode: Int, acls: Map<Text, List<u8>> }
 
 // An unfinished tree, and the access that it was given. Both are none for a new folder.
-pub type Handover { tree: io.Folder? = none, access: Access? = none }
+pub type PreparedTree { tree: io.Folder? = none, access: Access? = none }
 
 // Call this inside `file_trees.save_tree_with`, before anything is added to the tree. Its files
 // then inherit a group and an ACL as they would in the folder itself.
-pub fn hand_over(folder: Path) -> Handover {
-  original = open_if_there(folder) else return Handover {}
+pub fn prepare_tree(folder: Path) -> PreparedTree {
+  original = open_if_there(folder) else return PreparedTree {}
   tree = open_tree(folder)
   access = copy_access(original, tree) catch io.Error { reason: :denied | :unsupported, .. } {
     fail Problem.not_copied
   }
 
-  Handover { tree, access }
+  PreparedTree { tree, access }
 }
 
 // Call this once the tree is filled.
-pub fn Handover.confirm(self, folder: Path) {
+pub fn PreparedTree.confirm(self, folder: Path) {
   // A tree that's still empty is a killed run's, and not the one that will be saved.
   if @tree is some(tree) and tree.list_names().is_empty() { fail Problem.leftover }
 

@@ -35,12 +35,12 @@ pub fn save(folder: Path, description: Description, plans: [GroupPlan]) -> Pack 
 
   var saved = Pack(description, [])
   file_trees.save_tree_with(folder, options, tree => {
-    handover = access.hand_over(folder)
+    prepared = access.prepare_tree(folder)
     tree.add_folder("in")
     saved = pack.generate(description, plans, file => write(edit tree, file))
     write(edit tree, manifest.file(saved))
     write(edit tree, extremes_table.file(saved))
-    handover.confirm(folder)
+    prepared.confirm(folder)
   })
 
   saved
