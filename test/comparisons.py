@@ -2,19 +2,14 @@
 """Builds packs from random descriptions that compare sequences, and holds each refusal and
 extreme to a search of all inputs. For a longer search, pass the first seed and a count.
 """
-import os
 import random
 import re
-import shutil
-import subprocess
-import sys
-from collections import Counter
-from functools import cache
+from functools import cache, partial
 from itertools import product
-from pathlib import Path
 
-from judge import Facts, check_pack, corner, corner_text
-from model import as_python
+from harness import build, chosen_seeds, numbers_by_line, search, true_table
+from judge import Facts
+from model import as_python, shape_of
 from shapes import sequence_has
 
 NAMES = "xyz"
@@ -45,6 +40,7 @@ def random_limit(rng):
     ])
 
 
+@cache
 def names_in(limit):
     return re.findall(r"\b[xyz]\b", limit)
 
@@ -55,31 +51,40 @@ def compared_pairs(limits):
     return sorted({tuple(sorted(pair)) for pair in pairs})
 
 
+def tied_to(name, pairs):
+    """Returns the sequence, and those that the pairs join to it, directly or through others."""
+    tied, fresh = set(), {name}
+    while fresh:
+        tied |= fresh
+        fresh = {other for pair in pairs if tied & set(pair) for other in pair} - tied
+    return tied
+
+
 def shapes_tied_to(name, limits):
-    tied = {name}
-    for pair in compared_pairs(limits) * 2:
-        if tied & set(pair):
-            tied |= set(pair)
-    return [limit for limit in limits if " is " in limit and limit[0] in tied]
+    """Returns a pair of a sequence and its shape for each shape within this sequence's tie."""
+    tied = tied_to(name, compared_pairs(limits))
+    shapes = [(names_in(limit)[0], shape_of(limit)) for limit in limits if shape_of(limit)]
+    return [(owner, shape) for owner, shape in shapes if owner in tied]
 
 
 def is_supported(limits):
     return all(
-        len({limit[0] for limit in shapes}) <= 1 or {limit[5:] for limit in shapes} == {"sorted"}
+        len({owner for owner, _ in shapes}) <= 1 or all(shape == "sorted" for _, shape in shapes)
         for shapes in (shapes_tied_to(name, limits) for name in NAMES)
     )
 
 
-def meets(numbers, rows, limit):
-    if " is " in limit:
-        return sequence_has(limit[5:], [row[NAMES.index(limit[0])] for row in rows])
+def rows_meet(numbers, rows, limit):
+    if shape := shape_of(limit):
+        column = NAMES.index(names_in(limit)[0])
+        return sequence_has(shape, [row[column] for row in rows])
     if not names_in(limit):
         return eval(as_python(limit), {}, numbers)
     return all(eval(as_python(limit), {}, {**numbers, **dict(zip(NAMES, row))}) for row in rows)
 
 
-def meets_all(numbers, rows, limits):
-    return all(meets(numbers, rows, limit) for limit in limits)
+def rows_meet_all(numbers, rows, limits):
+    return all(rows_meet(numbers, rows, limit) for limit in limits)
 
 
 def sequences_of(rows, pairs):
@@ -89,58 +94,50 @@ def sequences_of(rows, pairs):
 
 @cache
 def shaped_lists(rows, length, shapes):
-    return [chosen for chosen in product(rows, repeat=length) if meets_all({}, chosen, shapes)]
+    return [chosen for chosen in product(rows, repeat=length) if rows_meet_all({}, chosen, shapes)]
 
 
-def inputs_of(limits):
+def all_inputs(limits):
     """Lists each choice of numbers with all the lists of rows that it allows. There are no choices
     if only the limits on items keep the sequences empty.
     """
-    shapes = tuple(limit for limit in limits if " is " in limit)
+    shapes = tuple(limit for limit in limits if shape_of(limit))
     bounds = [limit for limit in limits if limit not in shapes]
     found, may_have_rows = [], False
     for n, q in product(range(5), range(4)):
         numbers = {"n": n, "q": q}
-        if meets_all(numbers, [], bounds):
+        if rows_meet_all(numbers, [], bounds):
             may_have_rows |= q > 0
-            rows = [row for row in ALL_ROWS if meets_all(numbers, [row], bounds)]
+            rows = [row for row in ALL_ROWS if rows_meet_all(numbers, [row], bounds)]
             if lists := shaped_lists(tuple(rows), q, shapes):
                 found.append((numbers, lists))
     return [] if may_have_rows and not any(numbers["q"] for numbers, _ in found) else found
 
 
-def read_input(lines):
+def numbers_and_rows(lines):
     (n, q), *columns, z = lines
     assert len(columns) == len(z) == q
     return {"n": n, "q": q}, [(x, y, item) for (x, y), item in zip(columns, z)]
 
 
-def check_written(limits, case, inputs, case_inputs):
+def facts_of(limits, case, lines):
+    numbers, rows = numbers_and_rows(lines)
+    groups = {"1": rows_meet_all(numbers, rows, limits)}
+    cases = {"c": rows_meet_all(numbers, rows, case)}
+    return Facts(groups, cases, numbers, sequences_of(rows, compared_pairs(limits)))
+
+
+def check_extremes(pack, limits, inputs, case_inputs):
     pairs = compared_pairs(limits)
-
-    def facts_of(lines):
-        numbers, rows = read_input(lines)
-        written.append(rows)
-        groups = {"1": meets_all(numbers, rows, limits)}
-        cases = {"c": meets_all(numbers, rows, case)}
-        return Facts(groups, cases, numbers, sequences_of(rows, pairs))
-
-    written = []
-    manifest, table = check_pack(Path("out"), facts_of)
-
-    choices = [numbers for numbers, _ in inputs]
     every_row = set().union(*(rows for _, lists in inputs for rows in lists))
-    values = {name: [numbers[name] for numbers in choices] for name in "nq"}
-    values |= sequences_of(every_row, pairs)
-    expected = {"all at max": corner_text(corner(max, choices))}
-    for name, end in product(values, (min, max)):
-        if values[name]:
-            expected[f"{end.__name__} {name}"] = str(end(values[name]))
-    expected["largest c"] = corner_text(corner(max, [numbers for numbers, _ in case_inputs]))
-    assert {extreme: value for (_, extreme), value in table.items()} == expected, (table, expected)
+    choices, case_choices = ([numbers for numbers, _ in found] for found in (inputs, case_inputs))
+    expected = true_table("1", choices, sequences_of(every_row, pairs), {"c": case_choices})
+    assert pack.table == expected, (pack.table, expected)
 
     by_origin = {
-        origin: rows for test, rows in zip(manifest["tests"], written) for origin in test["origins"]
+        origin: numbers_and_rows(numbers_by_line(text))[1]
+        for test, text in zip(pack.manifest["tests"], pack.inputs)
+        for origin in test["origins"]
     }
     for end, word in ((min, "lowest"), (max, "highest")):
         total = sum(map(sum, by_origin[f"group 1: largest, {word} items"]))
@@ -149,7 +146,7 @@ def check_written(limits, case, inputs, case_inputs):
             extreme = f"{end.__name__} {r}-{l}"
             found = sequences_of(by_origin[f"group 1: largest, {extreme}"], pairs)[f"{r}-{l}"]
             enough = any if shapes_tied_to(l, limits) else all
-            assert enough(str(value) == expected[extreme] for value in found), extreme
+            assert enough(str(value) == expected["1", extreme] for value in found), extreme
 
 
 def check(seed):
@@ -158,32 +155,21 @@ def check(seed):
     task = NUMBER_LIMITS + rng.choice(ITEM_LIMITS)
     group, case = ([random_limit(rng) for _ in range(rng.randrange(most))] for most in (5, 3))
     sections = [["limits", *task], ["group 1 points 1", *group], ["case c", *case]]
-    Path("given.pack").write_text("\n".join(START + ["\n ".join(section) for section in sections]))
-    command = [os.environ["PROGRAM"], "given.pack", "out", "--seed", str(seed)]
-    run = subprocess.run(command, capture_output=True, text=True)
+    text = "\n".join(START + ["\n ".join(section) for section in sections])
+    run = partial(build, text, partial(facts_of, task + group, case), ["--seed", str(seed)])
 
     found = []
     for place, limits in (("group 1", task + group), ("case c", task + group + case)):
-        found.append(is_supported(limits) and inputs_of(limits))
+        found.append(is_supported(limits) and all_inputs(limits))
         if not found[-1]:
             reason = "no input meets" if is_supported(limits) else "not supported"
-            assert run.returncode == 1 and run.stderr.startswith(f"testpack: {place}"), run
-            assert reason in run.stderr and not Path("out").exists(), run
+            assert run(refusal=f"^testpack: {place}.*{reason}") is None, "not refused"
             return reason
 
-    assert run.returncode == 0, run
-    check_written(task + group, case, *found)
-    shutil.rmtree("out")
+    check_extremes(run(), task + group, *found)
     return "built"
 
 
-first, count = map(int, sys.argv[1:] or (0, 400))
-outcomes = Counter()
-for seed in range(first, first + count):
-    try:
-        outcomes[check(seed)] += 1
-    except Exception:
-        print(Path("given.pack").read_text(), file=sys.stderr)
-        raise
+outcomes = search(chosen_seeds(400), check)
 print(dict(outcomes))
-assert len(outcomes) == 3 and outcomes["built"] >= count / 2
+assert len(outcomes) == 3

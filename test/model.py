@@ -47,12 +47,17 @@ def meets_all(parts, limits):
 
 def meets(parts, limit):
     """A limit has one shape, or a chain of comparisons."""
-    name, shape = subject_of(limit), limit.partition(" is ")[2]
+    name, shape = subject_of(limit), shape_of(limit)
     if shape:
         return shape in parts[name] if name in GRAPHS else sequence_has(shape, parts[name])
     if name is None:
         return eval(as_python(limit), {}, parts)
     return all(eval(as_python(limit), {}, {**parts, name: item}) for item in set(parts[name]))
+
+
+def shape_of(limit):
+    """Returns the shape that a limit gives, or "" if it's a chain of comparisons."""
+    return limit.partition(" is ")[2]
 
 
 @cache

@@ -2,17 +2,13 @@
 """Builds packs from random descriptions, and judges them by a model that shares no code with the
 program. For a longer search, pass the first seed and the number of descriptions.
 """
-import os
 import random
-import shutil
-import subprocess
-import sys
 from collections import namedtuple
 from itertools import product
-from pathlib import Path
 
 from brute_force import SMALL_LIMITS, allowed_by
-from judge import Facts, check_pack, corner, corner_text
+from harness import build, chosen_seeds, numbers_by_line, search, true_table
+from judge import Facts
 from model import LAYOUT, NUMBERS, SEQUENCES, meets_all, read_input
 
 Description = namedtuple("Description", "seed limits groups cases samples", defaults=[()])
@@ -78,20 +74,8 @@ def facts_of(description, rows):
     )
 
 
-def build_and_judge(description, refusal=b"no input meets"):
-    """Returns the manifest, the table's values and the inputs, or None if it's refused."""
-    folder = Path("out")
-    Path("random.pack").write_text(text_of(description))
-    run = subprocess.run([os.environ["PROGRAM"], "random.pack", folder], capture_output=True)
-    if run.returncode != 0:
-        assert run.returncode == 1 and refusal in run.stderr, run
-        assert not folder.exists()
-        return None
-
-    manifest, table = check_pack(folder, lambda rows: facts_of(description, rows))
-    inputs = [(folder / test["file"]).read_text() for test in manifest["tests"]]
-    shutil.rmtree(folder)
-    return manifest, table, inputs
+def build_and_judge(description, refusal="no input meets"):
+    return build(text_of(description), lambda rows: facts_of(description, rows), refusal=refusal)
 
 
 def true_extremes(description):
@@ -102,20 +86,15 @@ def true_extremes(description):
         if not choices:
             return None
 
-        numbers = {name: [choice[name] for choice in choices] for name in NUMBERS}
-        for name, values in {**numbers, **items}.items():
-            if values:
-                table[group, f"min {name}"] = str(min(values))
-                table[group, f"max {name}"] = str(max(values))
-        table[group, "all at max"] = corner_text(corner(max, choices))
-
+        cases = {}
         for name, case in description.cases.items():
             if group in case.groups or not case.groups:
-                choices, _ = allowed_by(description.limits + limits + case.limits)
-                if choices:
-                    table[group, f"largest {name}"] = corner_text(corner(max, choices))
+                case_choices, _ = allowed_by(description.limits + limits + case.limits)
+                if case_choices:
+                    cases[name] = case_choices
                 elif case.groups:
                     return None
+        table |= true_table(group, choices, items, cases)
 
     extremes = {extreme for _, extreme in table}
     return table if all(f"largest {name}" in extremes for name in description.cases) else None
@@ -147,7 +126,7 @@ def nudged(rng, text):
 
 def fits_a_group(description, text):
     try:
-        facts = facts_of(description, [list(map(int, line.split())) for line in text.splitlines()])
+        facts = facts_of(description, numbers_by_line(text))
     except (AssertionError, StopIteration, ValueError):  # It breaks the layout or a task's limit.
         return False
     return any(facts.groups.values())
@@ -165,7 +144,7 @@ def try_samples(description):
                 samples.append(text)
             else:
                 wrong = description._replace(samples=[text])
-                assert build_and_judge(wrong, refusal=b"testpack: line ") is None, text
+                assert build_and_judge(wrong, refusal="testpack: line ") is None, text
 
         rng.shuffle(samples)
         manifest, new_table, inputs = build_and_judge(description._replace(samples=samples))
@@ -175,20 +154,12 @@ def try_samples(description):
     return pack
 
 
-def search(seeds, limits, check):
-    built = 0
-    for seed in seeds:
-        description = random_description(seed, limits)
-        try:
-            built += check(description) is not None
-        except Exception:
-            print(text_of(description), file=sys.stderr)
-            raise
-    assert built >= len(seeds) / 2, f"only {built} descriptions were accepted"
+def search_within(seeds, limits, check):
+    search(seeds, lambda seed: "built" if check(random_description(seed, limits)) else "refused")
 
 
-first, count = map(int, sys.argv[1:] or (0, 120))
-search(range(first, first + count), WIDE_LIMITS, build_and_judge)
-search(range(first, first + count), SMALL_LIMITS, compare_with_brute_force)
+seeds = chosen_seeds(120)
+search_within(seeds, WIDE_LIMITS, build_and_judge)
+search_within(seeds, SMALL_LIMITS, compare_with_brute_force)
 for limits in (WIDE_LIMITS, SMALL_LIMITS):
-    search(range(first, first + count // 2), limits, try_samples)
+    search_within(seeds[:len(seeds) // 2], limits, try_samples)
