@@ -55,6 +55,8 @@ fn build_sequence(
   if length == 0 { return [] }
 
   (low, high) = demand.value_range(numbers) else panic("a sequence without limits was built")
+
+  // allow(slow-guard): it only loops over the sequence's shapes, once for each test.
   sequence_builder.build(edit rng, sequence_builder.Request {
     length,
     low,
