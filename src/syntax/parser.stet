@@ -16,11 +16,10 @@ pub fn parse(text: Str) -> Description {
   claim if succeeds { result.has_distinct_group_names() }
 
   var parser = Parser {}
-  for section in sections.split(text) {
+  sections.for_each(text, section => {
     section.heading_line.read((edit line) => parser.read_heading(section.heading, edit line))
     parser.read_body(section)
-    section.check_end()
-  }
+  })
 
   if parser.missing_part() is some(part) {
     fail Mistake { message: "the description has no {part}" }

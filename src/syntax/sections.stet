@@ -16,26 +16,33 @@ pub data Section {
   stray_line: Int? = none,  // The line at the margin that ends it, if that isn't a heading.
 }
 
-// Stops at a stray line. It's left for `check_end` to report, so that mistakes come in order.
-pub fn split(text: Str) -> List<Section> {
-  var sections = List<Section>()
+// Passes each section to `reader` as soon as it ends, so that the first mistake is reported.
+pub fn for_each(text: Str, reader: fn(Section) fails Mistake) {
+  var open: Section? = none
   for at, typed in text.trim_prefix("\u{feff}").lines() {
     line = Line { number: at + 1, text: typed.cut('#').0 }
     if line.text.is_blank() { continue }
 
     if line.text[0].is_space() {
-      edit section = sections.last() else fail wrongly_indented(line.number)
-      section.lines.push(line)
-    } else if line.heading() is some(heading) {
-      sections.push(Section { heading, heading_line: line })
-    } else {
-      edit section = sections.last() else fail not_a_heading(line.number)
-      section.stray_line = line.number
-      break
+      if edit open is some(section) {
+        section.lines.push(line)
+      } else {
+        fail wrongly_indented(line)
+      }
+
+      continue
     }
+
+    heading = line.heading()
+    if edit open is some(section) {
+      if heading is none { section.stray_line = line.number }
+      reader(section)
+    }
+
+    open = Section { heading: heading else fail not_a_heading(line), heading_line: line }
   }
 
-  sections
+  if open is some(section) { reader(section) }
 }
 
 fn Line.heading(self) -> Heading? {
@@ -55,20 +62,16 @@ pub fn Line.read<T>(self, reader: fn(edit Scanner) -> T fails scan.ParseError) -
 }
 
 pub fn Section.check_is_empty(self) {
-  if @lines.first() is some(line) { fail wrongly_indented(line.number) }
+  if @lines.first() is some(line) { fail wrongly_indented(line) }
 }
 
-pub fn Section.check_end(self) {
-  if @stray_line is some(line) { fail not_a_heading(line) }
+fn wrongly_indented(line: Line) -> Mistake {
+  Mistake.at(line.number, "an indented line belongs below input, limits, group, case or sample")
 }
 
-fn wrongly_indented(line: Int) -> Mistake {
-  Mistake.at(line, "an indented line belongs below input, limits, group, case or sample")
-}
-
-fn not_a_heading(line: Int) -> Mistake {
+fn not_a_heading(line: Line) -> Mistake {
   Mistake.at(
-    line,
+    line.number,
     "expected task, seed, input, limits, group, case or sample. Other lines are indented",
   )
 }
