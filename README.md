@@ -1,40 +1,95 @@
 # testpack
 
-Builds the test inputs for a programming contest problem from a short description, and puts each
-test in every scoring group whose limits it meets.
+testpack builds the test inputs for a programming contest problem. You describe the input's layout,
+its limits and the scoring groups. It writes seeded tests, including ones at the limits, and puts
+each test in every group whose limits it meets.
+
+## An example
+
+This description is in `examples/towns.pack`:
+
+    # There are n towns, joined into a tree by roads that each have a length.
+    task tow
+
+    input
+      line n
+      tree roads vertices n weights length
+
+    limits
+      2 <= n <= 1000
+      1 <= length <= 100
+
+    group 1 points 30
+      n <= 5
+    group 2 points 70
+
+    case long-path
+      roads is path
+
+Build the program, and then give it the description and a new folder for the pack:
 
     stet build -o tmp/testpack
-    tmp/testpack examples/roads.pack tmp/roads
-    tmp/testpack examples/sorting.pack tmp/sorting --seed 7
-    tmp/testpack examples/ranges.pack tmp/ranges
+    tmp/testpack examples/towns.pack tmp/towns
 
-The folder has to be new or empty, and it appears whole or not at all. It holds:
+It prints how many tests each group got. Group 2 has no limits of its own, so it has them all.
 
-- `in/dro001.in`, `in/dro002.in`, …: the inputs, no two of them alike
-- `manifest.json`: each group's points and tests, and each test's numbers, groups and origins
-- `extremes.txt`: the extremes of each group, and the tests that reach them
+    group 1 (30 points): 6 tests
+    group 2 (70 points): 11 tests
+    wrote 11 inputs, and left out 1 repeat
 
-The exit code is 1 if the description is wrong, impossible or not supported, and 2 for a wrong
-command line or a file that can't be read or written. If only the printed summary is lost, the pack
-is kept, and the code is 101, or 141 for a closed pipe.
+The inputs are numbered, and no two are alike. This one, `tmp/towns/in/tow003.in`, is a path through
+five towns, with its labels and its roads shuffled:
 
-Name the folder itself, inside one that exists, and not `.` or a link. A run that's killed leaves
-`.partial-tree-of-NAME` beside it, which only you can enter, and which the next run for that folder
-removes.
+    5
+    5 3 80
+    2 5 42
+    3 1 11
+    4 1 29
 
-An empty folder has to be your own. It keeps its group, its permission bits and its ACL, including
-the default ACL that it passes on, whatever your umask. The files in it get the group and the
-permissions of any file that you'd make there, so with umask 077 and no default ACL, only you can
-read them. The run is refused with exit code 2, and the folder is left as it was, if:
+`tmp/towns/manifest.json` gives each group's points and tests, and then each test's numbers, groups
+and origins. It begins like this:
 
-- you can't give a folder that group or its set-group-ID bit, as when you aren't in the group
-- its ACL or permission bits can't be copied, as with any ACL on macOS
-- its owner may not read, write and enter it, unless that's root
-- its name has more than 238 bytes
-- a `.partial-tree-of-NAME` beside it can't safely be removed or reused
-- it's made, removed or given other permissions while the tests are being built
+    {
+      "task": "tow",
+      "seed": 0,
+      "groups": [
+        {
+          "name": "1",
+          "points": 30,
+          "tests": [
+            "in/tow001.in",
+            "in/tow002.in",
 
-## A description
+`tmp/towns/extremes.txt` is a table of each group's extremes, and the tests that reach them. These
+are its rows for group 1:
+
+    group  extreme            value   tests
+    1      min n              2       1
+    1      max n              5       3-6
+    1      min length         1       1, 5
+    1      max length         100     6
+    1      largest long-path  n=5     3, 5
+
+The same description always gives the same pack. For other random tests, add `--seed 7`, or any
+other number. There are three larger descriptions in `examples/`.
+
+## What you can rely on
+
+It's **proved** that a test is in a group exactly if it meets every limit of the task and of that
+group, such as that its graph is a tree or has no repeated edge. It's also proved that no input is
+written twice, and that the manifest lists the right tests for each group.
+
+Building a test isn't proved. Instead, each generated test is **checked on every run** against the
+limits that it was built for, before it's written.
+
+Reading the description, turning the tests into text and saving them are **only tested**, and the
+proofs rely on those steps. It's also only tested that the extremes are the true ones, that
+shuffling hides how a test was built, and that a possible request isn't called impossible.
+[The last section](#whats-proved-and-whats-only-tested) has the details.
+
+## Writing a description
+
+This description has a weighted graph, two groups and two cases:
 
     task dro                  # starts each file's name
     seed 2027                 # optional
@@ -141,12 +196,17 @@ In the tests that a case's `count` asks for, a `binary` graph has a random shape
 usually has several hundred edges. In every other test, including a case's largest and its full-size
 test, such a graph is the balanced tree.
 
-Vertex labels, the order of edges and their directions are shuffled. A `dag`'s edges follow a random
-order of its vertices, except that a `dag path` is one long chain. A graph with few edges may have
-up to 2^30 vertices. Its labels are spread at random over all of them, at no extra cost.
+Vertex labels, the order of edges and their directions are shuffled, so vertex 1 needn't be a root
+or the end of a path. A `dag`'s edges follow a random order of its vertices, except that a
+`dag path` is one long chain. A graph with few edges may have up to 2^30 vertices. Its labels are
+spread at random over all of them, at no extra cost.
+
+## Refusals
+
+If a description is refused, you're told why, and nothing is written.
 
 A group that no input fits is refused. So is a case that fits no group, or misses one that it names.
-With `m > 4950` added to group 1 above, you get:
+With `m > 4950` added to group 1 of the task `dro` above, you get:
 
     testpack: group 1: no input meets all of these:
       line 12: g is simple connected
@@ -163,15 +223,39 @@ more than 2^30 edges, if it can't be settled quickly whether one fits. That can 
 `complete` graph's edges are tied to another graph's, as in `j = m+6`, with about 10^6 vertices or
 more allowed. It never happens if you state a limit of at most 2^30 for each graph's edges.
 
-## What's proved, and what isn't
+## The folder and the exit code
+
+The folder has to be new or empty, and the pack appears in it whole or not at all.
+
+The exit code is 1 if the description is wrong, impossible or not supported, and 2 for a wrong
+command line or a file that can't be read or written. If only the printed summary is lost, the pack
+is kept, and the code is 101, or 141 for a closed pipe.
+
+Name the folder itself, inside one that exists, and not `.` or a link. A run that's killed leaves
+`.partial-tree-of-NAME` beside it, which only you can enter, and which the next run for that folder
+removes.
+
+An empty folder has to be your own. It keeps its group, its permission bits and its ACL, including
+the default ACL that it passes on, whatever your umask. The files in it get the group and the
+permissions of any file that you'd make there, so with umask 077 and no default ACL, only you can
+read them. The run is refused with exit code 2, and the folder is left as it was, if:
+
+- you can't give a folder that group or its set-group-ID bit, as when you aren't in the group
+- its ACL or permission bits can't be copied, as with any ACL on macOS
+- its owner may not read, write and enter it, unless that's root
+- its name has more than 238 bytes
+- a `.partial-tree-of-NAME` beside it can't safely be removed or reused
+- it's made, removed or given other permissions while the tests are being built
+
+## What's proved, and what's only tested
 
 The program reads a description, makes the pack's tests as numbers in memory, and saves them as
-files. The proofs cover the middle step, in every run that finishes. These are only tested, and all
-the rules below rely on them:
+files. The proofs cover the middle step, in every run that finishes. All the rules below rely on
+three things that are only tested:
 
-- reading the description, including its limits and samples
-- turning a test into text, and that the folder gets the whole pack that was made and nothing else
-- that only impossible requests are refused, apart from those too large or not supported
+- The description is read correctly, including its limits and samples.
+- Each test is turned into the right text, and the folder gets the whole pack and nothing else.
+- Only impossible requests are refused, apart from those that are too large or not supported.
 
 **Proved:**
 
@@ -194,25 +278,25 @@ graph is ruled not to be a `dag`, the cycle that was found is checked against it
 check failed, the program would stop and leave no pack.
 
 **What the tests cover:**
-- Reading a description and its amounts.
-- The written packs, by validators in Python that share no code with the program. For the examples
-  and 240 random descriptions of one layout, they hold each file to the group and the case that it
-  came from, and work out the manifest's lists and the whole table from the files.
-- That only impossible requests are refused, and that each extreme is the true one, against searches
-  of all small inputs, and against the exact sizes of two complete graphs whose edges are tied.
-- For 400 random descriptions with comparisons, against a search of all inputs: the refusals, the
+- Unit tests cover reading a description and its amounts.
+- Validators in Python, which share no code with the program, judge the written packs. For the three
+  larger examples and 240 random descriptions of one layout, they hold each file to the group and
+  the case that it came from, and work out the manifest's lists and the whole table from the files.
+- Searches of all small inputs confirm that only impossible requests are refused, and that each
+  extreme is the true one. So do the exact sizes of two complete graphs whose edges are tied.
+- For 400 random descriptions with comparisons, a search of all inputs confirms the refusals, the
   extremes, the lowest and the highest tests, and the rows of each difference's test.
-- That a sample's file has exactly the numbers typed, and that adding samples changes no generated
+- A sample's file is compared with the numbers typed, and adding samples may change no generated
   test. 120 random descriptions are tried, with their own inputs and near misses of them as samples.
-- That random rows favour neither end, by statistical tests on fixed seeds.
-- That shuffling hides how paths, stars, caterpillars, binary and random trees are built, and the
-  order and directions of a `dag`. These are statistical tests on fixed seeds.
-- That memory follows the size of the files, for every shape with up to 2^30 vertices, and that such
-  a graph's labels are spread evenly.
-- Which tests get a random binary tree, how deep it is, and that each one of up to 10 vertices comes
-  up.
-- That a seed always gives the same pack, and that the examples' packs, without samples, never
-  change.
-- Saving, with crashes, failing disks and two runs at once.
-- That an empty folder keeps who may enter it, on Linux, for 220 random mixes of groups, modes, ACLs
-  and umasks, and that an unfinished or killed run's tests are private.
+- Statistical tests on fixed seeds check that random rows favour neither end. Others check that
+  shuffling hides how paths, stars, caterpillars, binary and random trees are built, and the order
+  and directions of a `dag`.
+- For every shape with up to 2^30 vertices, memory has to follow the size of the files. Such a
+  graph's labels have to be spread evenly.
+- Tests check where a random binary tree is built, how deep it is, and that each one of up to 10
+  vertices comes up.
+- A seed has to give the same pack each time, and the three larger examples' packs, without samples,
+  may never change. The example at the top of this page has to run as shown.
+- Saving is tried with crashes, failing disks and two runs at once.
+- On Linux, an empty folder has to keep who may enter it, for 220 random mixes of groups, modes,
+  ACLs and umasks. An unfinished or killed run's tests have to be private.
