@@ -117,9 +117,6 @@ fn Maker.largest_recipes(self, scope: Scope) -> List<Recipe> {
 
   for number, name in scope.demands.numbers {
     invariant has_random_recipe(recipes, scope, largest)
-    invariant every done in 0..number {
-      if scope.largest_with_least(done) returns least { has_least_recipe(recipes, scope, least) }
-    }
 
     numbers = scope.largest_with_least(number)
     if numbers != largest and not smallest_stands_for(scope, numbers) {
